@@ -1,0 +1,53 @@
+// Gives each minute to one of the sessions that were running in it.
+import ./timers { Minute, Span, Task }
+
+// A run that ended, and that's to be billed.
+pub data Session { task: Task, span: Span }
+
+// Why a session didn't get minutes in which it was running.
+pub type Reason = interrupted | replaced_travel | tied
+
+// Minutes in which the same sessions were running. Those are given by their positions, and the
+// winner is one of them.
+pub data Stretch { span: Span, winner: Size, running: List<Size> }
+
+// The highest rank gets the minute. Anything else replaces travel. Then the session that began last
+// is the interruption, or else the one that ended first, or else the call.
+fn Session.rank(self) -> (Bool, Int, Int, Bool) {
+  (@task.activity != :travel, @span.start, -@span.stop, @task.activity == :call)
+}
+
+pub fn reason_for_losing(loser: Session, winner: Session) -> Reason {
+  if loser.task.activity == :travel and winner.task.activity != :travel { return :replaced_travel }
+  if loser.rank() == winner.rank() { :tied } else { :interrupted }
+}
+
+// Returns the stretches in order of time. The sessions have to be in order of their starts, and a
+// tie goes to the one that's listed first.
+pub fn award(sessions: [Session]) -> List<Stretch> {
+  require every i in 1..sessions.size { sessions[i - 1].span.start <= sessions[i].span.start }
+
+  var stretches = List<Stretch>(), running = List<Size>(), next: Size = 0
+  var now: Minute = sessions.first()?.span.start else return stretches
+  while next < sessions.size or not running.is_empty() {
+    if next < sessions.size and (running.is_empty() or sessions[next].span.start == now) {
+      now = sessions[next].span.start
+      running.push(next)
+      next += 1
+      continue
+    }
+
+    var winner = running[0], stop = sessions[winner].span.stop
+    for index in running {
+      if sessions[index].rank() > sessions[winner].rank() { winner = index }
+      stop = min(stop, sessions[index].span.stop)
+    }
+
+    if next < sessions.size { stop = min(stop, sessions[next].span.start) }
+    stretches.push(Stretch { span: Span { start: now, stop }, winner, running })
+    now = stop
+    running.retain(index => sessions[index].span.stop > now)
+  }
+
+  stretches
+}
