@@ -1,0 +1,100 @@
+// A client's terms, and what they make of the minutes that were worked.
+
+pub type Dollars = Decimal(2)
+
+// These two limits are far above any real terms. They keep every fee within a Dollars.
+pub type HourlyRate = Dollars where 0 <= it <= 1_000_000
+pub type Percent = Int where 0 <= it <= 10_000
+
+pub const minutes_in_day = 24 * 60
+
+pub type Increment = Int where 1 <= it <= minutes_in_day
+pub type MinuteOfDay = Int where 0 <= it <= minutes_in_day
+
+// Halfway between two increments, `nearest` goes up.
+pub type Rounding = up | nearest | down
+
+// `days` says which days of the week are working days, starting with Monday.
+pub data OfficeHours { opens: MinuteOfDay, closes: MinuteOfDay, days: [Bool; 7] }
+  where opens < closes, "the office has to open before it closes"
+
+pub const weekdays = [true, true, true, true, true, false, false]
+
+pub data Terms {
+  rate: HourlyRate,
+  increment: Increment = 6,
+  rounding: Rounding = :up,
+  daily_cap: Size? = none,  // This is in minutes, for all of the client's matters together.
+  travel_percent: Percent = 100,
+  after_hours_percent: Percent = 100,  // Travel has its own percentage at any hour.
+  office_hours: OfficeHours = OfficeHours { opens: 9 * 60, closes: 17 * 60, days: weekdays },
+}
+
+// Minutes, by the rate that they're billed at.
+pub data Minutes { ordinary: Size = 0, after_hours: Size = 0, travel: Size = 0 }
+
+pub fn Minutes.total(self) -> Size { @ordinary + @after_hours + @travel }
+
+// Returns these minutes with the total changed. Added minutes are only after hours if all the
+// others are, and after-hours minutes are the first to be removed.
+fn Minutes.resized(self, total: Size) -> Minutes {
+  if @travel > 0 { return Minutes { travel: total } }
+  if @ordinary == 0 { return Minutes { after_hours: total } }
+  after_hours = (total - @ordinary).clamp(0, @after_hours)
+  Minutes { ordinary: total - after_hours, after_hours }
+}
+
+// Leaves out the kinds of time that the client pays nothing for, so that they don't use up its cap.
+fn Terms.payable(self, worked: Minutes) -> Minutes {
+  Minutes {
+    ordinary: worked.ordinary,
+    after_hours: if @after_hours_percent == 0 { 0 } else { worked.after_hours },
+    travel: if @travel_percent == 0 { 0 } else { worked.travel },
+  }
+}
+
+fn Terms.round(self, minutes: Size) -> Size {
+  slack = match @rounding {
+    :up => @increment - 1
+    :nearest => @increment / 2
+    :down => 0
+  }
+
+  (minutes + slack) / @increment * @increment
+}
+
+// The fee is rounded once, to the nearest cent, and half a cent goes up.
+fn Terms.fee(self, billed: Minutes) -> Dollars {
+  percent_minutes = billed.ordinary * 100
+    + billed.after_hours * @after_hours_percent
+    + billed.travel * @travel_percent
+  Dollars.units((@rate.units * percent_minutes + 3000) / 6000)
+}
+
+// The steps from the minutes that were worked to a fee.
+pub data Charge {
+  worked: Minutes,
+  payable: Size,  // What's left without the time that the client doesn't pay for.
+  rounded: Size,
+  billed: Minutes,  // What's left of the rounded minutes under the daily cap.
+  fee: Dollars,
+}
+
+// Charges for a day's minutes on one task, which are either all travel or all not. `already` is how
+// many minutes the client has been billed that day. Only whole increments are billed, even at the
+// cap.
+pub fn Terms.charge(self, worked: Minutes, already: Size) -> Charge {
+  require worked.travel == 0 or worked.ordinary + worked.after_hours == 0
+  require already <= (@daily_cap else already)
+
+  payable = @payable(worked)
+  rounded = @round(payable.total())
+  allowed = if @daily_cap is some(cap) {
+    min(rounded, (cap - already) / @increment * @increment)
+  } else {
+    rounded
+  }
+
+  billed = payable.resized(allowed)
+  Charge { worked, payable: payable.total(), rounded, billed, fee: @fee(billed) }
+}
