@@ -1,5 +1,7 @@
 // Tasks and times that the tests share.
 import time
+import tzdata
+import zone { Zone }
 import ./timers { Minute, Task, Timer, minute_at }
 
 pub const drafting = Task {
@@ -16,10 +18,16 @@ pub const research = Task {
   description: "research",
 }
 
+pub fn chicago() -> Zone { tzdata.load("America/Chicago") else panic("that's a zone") }
+
+// Reads a time in UTC such as 2027-01-04T09:30.
+pub fn utc_minute(text: Str) -> Minute {
+  minute_at(time.parse("{text}:00Z") else panic("that's a time")) else panic("that's in range")
+}
+
 // A time of day in UTC, on Monday, January 4, 2027. An hour of 24 or more is on a later day.
 pub fn at(hour: Int, minute: Int = 0) -> Minute {
-  monday = time.parse("2027-01-04T00:00:00Z") else panic("that's a time")
-  (minute_at(monday) else panic("that's in range")) + hour * 60 + minute
+  utc_minute("2027-01-04T00:00") + hour * 60 + minute
 }
 
 pub fn timer(task: Task, start: Minute, stop: Minute?) -> Timer { Timer { task, start, stop } }
