@@ -22,5 +22,6 @@ pub data Task { client: Text, matter: Text, activity: Activity, description: Tex
 pub data Timer {
   task: Task,
   start: Minute,
-  stop: Minute?,  // This is none if the timer was never stopped.
+  stop: Minute?,               // This is none if the timer was never stopped.
+  is_confirmed: Bool = false,  // The lawyer vouches for it, however long it is.
 } where start <= (stop else start), "a timer can't stop before it starts"

@@ -1,0 +1,60 @@
+// Sets aside runs that seem to have been left running.
+import zone { Zone }
+import ./calendar { wall_minute }
+import ./overlaps { Session }
+import ./runs { Run }
+import ./terms { minutes_in_day }
+import ./timers { Span }
+
+// A run seems to have been left on overnight if it's going at this time and is longer than this.
+pub const dead_of_night = 4 * 60
+pub const longest_at_night = 4 * 60
+
+pub type Doubt = never_stopped | too_long | overnight
+
+pub data SetAside { run: Run, doubt: Doubt }
+
+pub data Sifted { sessions: List<Session>, set_aside: List<SetAside> }
+
+fn is_overnight(span: Span, local: Zone) -> Bool {
+  days = (wall_minute(local, span.start) - dead_of_night).ceil_div(minutes_in_day)
+  span.minutes() > longest_at_night
+    and days * minutes_in_day + dead_of_night < wall_minute(local, span.stop)
+}
+
+fn doubt_about(span: Span, local: Zone, longest: Size) -> Doubt? {
+  if span.minutes() > longest { return :too_long }
+  if is_overnight(span, local) { :overnight } else { none }
+}
+
+// Confirming one timer doesn't vouch for a forgotten one that follows it without a gap.
+fn is_vouched_for(session: Session, confirmed: [Run]) -> Bool {
+  confirmed.any(run => {
+    run.start <= session.span.start
+      and run.stop is some(stop)
+      and session.span.stop <= stop
+      and run.task == session.task
+  })
+}
+
+// Divides the runs into those to bill and those to set aside, keeping their order. `confirmed` is
+// the runs that the confirmed timers make on their own, and `longest` is in minutes.
+pub fn sift(all: [Run], confirmed: [Run], local: Zone, longest: Size) -> Sifted {
+  var sessions = List<Session>(), set_aside = List<SetAside>()
+  for run in all {
+    stop = run.stop else {
+      set_aside.push(SetAside { run, doubt: :never_stopped })
+      continue
+    }
+
+    session = Session { task: run.task, span: Span { start: run.start, stop } }
+    if doubt_about(session.span, local, longest) is some(doubt)
+        and not is_vouched_for(session, confirmed) {
+      set_aside.push(SetAside { run, doubt })
+    } else {
+      sessions.push(session)
+    }
+  }
+
+  Sifted { sessions, set_aside }
+}
