@@ -1,0 +1,97 @@
+import ./samples { at, drafting, research, timer }
+import ./tally { Loss }
+import ./timers { Span }
+
+const riding = Task { ..drafting, activity: :travel, description: "train" }
+const reading = Task { ..drafting, matter: "Audit", description: "reading" }
+
+fn practice(acme: Terms = Terms { rate: 300 }) -> Practice {
+  clients =
+    Map.of_pairs<Text, Terms>([("Acme", acme), ("Baker", Terms { rate: 200, increment: 15 })])
+  Practice { zone: Zone.new_utc(), clients }
+}
+
+// Lists each entry as its description, its real minutes and its billed minutes.
+fn summary(timers: [Timer], acme: Terms = Terms { rate: 300 }) -> List<Text> {
+  bill(practice(acme), timers).entries.map(entry => {
+    "{entry.tally.task.description} {entry.charge.worked.total()} {entry.charge.billed.total()}"
+  })
+}
+
+test "scraps of a task are joined before they're rounded, but not across midnight" {
+  expect summary([9, 10, 11].map(hour => timer(drafting, at(hour), at(hour, 2))))
+    == ["drafting 6 6"]
+  expect summary([timer(drafting, at(23, 58), at(24, 1))]) == ["drafting 2 6", "drafting 1 6"]
+}
+
+test "an interruption comes out of the interrupted task, which says where it went" {
+  timers = [timer(drafting, at(9), at(10)), timer(research, at(9, 20), at(9, 30))]
+  expect summary(timers) == ["drafting 50 54", "research 10 15"]
+  first = bill(practice(), timers).entries[0].tally
+  expect first.spans
+    == [Span { start: at(9), stop: at(9, 20) }, Span { start: at(9, 30), stop: at(10) }]
+  expect first.losses == Map.of_pairs([(Loss { to: research, reason: :interrupted }, Size(10))])
+}
+
+test "two timers for one task count their shared minutes once" {
+  timers = [
+    timer(drafting, at(9), at(11)),
+    timer(drafting, at(9), at(11)),
+    timer(research, at(10), at(11)),
+  ]
+  expect summary(timers) == ["drafting 60 60", "research 60 60"]
+  expect bill(practice(), timers).entries[0].tally.losses.values() == [60]
+}
+
+test "work on a trip replaces the travel, and a trip with nothing left still has an entry" {
+  expect summary([timer(riding, at(9), at(11)), timer(research, at(9, 30), at(10))])
+    == ["train 90 90", "research 30 30"]
+  expect summary([timer(research, at(9), at(12)), timer(riding, at(10), at(11))])
+    == ["research 180 180", "train 0 0"]
+}
+
+test "a cap covers all the client's matters, cuts travel first, and starts again each day" {
+  expect summary(
+    [
+      timer(riding, at(8), at(9)),
+      timer(drafting, at(9), at(10)),
+      timer(research, at(10), at(13)),
+      timer(reading, at(13), at(13, 30)),
+      timer(drafting, at(33), at(36)),
+    ],
+    Terms { rate: 300, daily_cap: 120 },
+  ) == ["train 60 30", "drafting 60 60", "research 180 180", "reading 30 30", "drafting 180 120"]
+}
+
+test "a restart doesn't take an interruption's minutes" {
+  expect summary([
+    timer(drafting, at(9), at(10)),
+    timer(research, at(9, 30), at(10, 30)),
+    timer(drafting, at(10), at(11)),
+  ]) == ["drafting 60 60", "research 60 60"]
+}
+
+test "a restart doesn't disguise a forgotten timer" {
+  result = bill(practice(), [timer(drafting, at(9), at(15)), timer(drafting, at(15), at(21))])
+  expect result.entries.is_empty() and result.set_aside.map(each => each.doubt) == [:too_long]
+}
+
+test "a forgotten timer takes nothing from others, until it's confirmed" {
+  trip = timer(riding, at(9), at(11))
+  long = timer(research, at(10), at(22))
+  expect summary([trip, long]) == ["train 120 120"]
+  expect summary([trip, Timer { ..long, is_confirmed: true }])
+    == ["train 60 60", "research 720 720"]
+}
+
+test "a tie goes to the first name, whatever its capitals" {
+  tied =
+    ["Zoning", "appeal"].map(name => timer(Task { ..drafting, description: name }, at(9), at(10)))
+  expect summary(tied) == ["appeal 60 60", "Zoning 0 0"]
+}
+
+test "a client with no terms is refused" {
+  expect bill(practice(), [
+    timer(Task { ..drafting, client: "Cole" }, at(9), none),
+  ]) fails UnknownClient { name: "Cole" }
+}
