@@ -84,6 +84,11 @@ test "a forgotten timer takes nothing from others, until it's confirmed" {
     == ["train 60 60", "research 720 720"]
 }
 
+test "a later timer that never ends doesn't undo a confirmation" {
+  long = Timer { ..timer(drafting, at(0), at(9)), is_confirmed: true }
+  expect summary([long, Timer { ..long, start: at(10), stop: none }]) == ["drafting 540 540"]
+}
+
 test "a tie goes to the first name, whatever its capitals" {
   tied =
     ["Zoning", "appeal"].map(name => timer(Task { ..drafting, description: name }, at(9), at(10)))

@@ -38,6 +38,12 @@ test "the cap takes after-hours minutes first" {
     == Minutes { ordinary: 60 }
 }
 
+test "the cap takes the minutes that rounding added before any real ones" {
+  terms = Terms { ..plain, after_hours_percent: 150, daily_cap: 100 }
+  expect terms.charge(Minutes { ordinary: 60, after_hours: 473 }, 0).billed
+    == Minutes { ordinary: 60, after_hours: 36 }
+}
+
 test "travel is billed at its percentage, and unpaid time isn't billed" {
   expect Terms { ..plain, travel_percent: 50 }.charge(Minutes { travel: 58 }, 0).fee == 150
   unpaid = Terms { ..plain, travel_percent: 0, after_hours_percent: 0 }
