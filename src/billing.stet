@@ -17,7 +17,7 @@ pub data Practice {
 }
 
 // One task on one day. It bills nothing if other tasks took all its minutes.
-pub data Entry { tally: Tally, charge: Charge }
+pub data Entry { tally: Tally, terms: Terms, charge: Charge }
 
 // The entries are in order of date, and then of when they began.
 pub data Bill { entries: List<Entry>, set_aside: List<SetAside> }
@@ -35,9 +35,10 @@ fn charge_in_order(tallies: [Tally], clients: Map<Text, Terms>) -> List<Entry> {
   for each in tallies {
     day = (each.date, each.task.client)
     already = used.get(day) else 0
-    charge = clients[each.task.client].charge(each.worked, already)
+    agreed = clients[each.task.client]
+    charge = agreed.charge(each.worked, already)
     used[day] = already + charge.billed.total()
-    entries.push(Entry { tally: each, charge })
+    entries.push(Entry { tally: each, terms: agreed, charge })
   }
 
   entries
