@@ -3,7 +3,8 @@
 // An explanation names the other clients who took an entry's minutes, so it's for the lawyer's own
 // ears and not for an invoice.
 import zone { Zone }
-import ./billing { Entry }
+import ./billing { Bill, Entry }
+import ./forgotten { SetAside }
 import ./tally { Loss, Tally }
 import ./timers { Activity, Task }
 import ./words { duration, money, sentence }
@@ -86,4 +87,79 @@ pub fn explain(entry: Entry, local: Zone) -> List<Text> {
   }
 
   sentences
+}
+
+fn set_aside_warning(item: SetAside, local: Zone) -> Text {
+  run = item.run
+  opening = sentence("A timer was set aside and is not billed. It is {task_name(run.task)}")
+  start = words.time_and_date_at(local, run.start)
+  stop = run.stop
+    else return "{opening} It ran from {start}, and was never stopped. Give it a stop time."
+
+  ran = "It ran from {start}, to {words.time_and_date_at(local, stop)}."
+  how = if item.doubt == :overnight { "through the night" } else { "without a break" }
+  "{opening} {ran} That is {duration(stop - run.start)} {how}. Correct it, or mark it confirmed."
+}
+
+fn tie_warning(loser: Tally, winner: Task, minutes: Int) -> Text {
+  [
+    "On {words.date(loser.date)}, two timers started together and stopped together.",
+    sentence("By alphabetical order, {duration(minutes)} went to {task_name(winner)}"),
+    sentence("The other timer is {task_name(loser.task)}"),
+    "If that is wrong, correct one of them.",
+  ].join(" ")
+}
+
+// Returns a paragraph for each guess that the lawyer should check before she sends the bill.
+pub fn warnings(bill: Bill, local: Zone) -> List<Text> {
+  var found = bill.set_aside.map(item => set_aside_warning(item, local))
+  for entry in bill.entries {
+    for loss, minutes in entry.tally.losses {
+      if loss.reason == :tied { found.push(tie_warning(entry.tally, loss.to, minutes)) }
+    }
+  }
+
+  found
+}
+
+fn amount(entries: [Entry]) -> Text {
+  minutes = entries.sum(entry => entry.charge.billed.total())
+  "{money(entries.sum(entry => entry.charge.fee))}, for {duration(minutes)}"
+}
+
+fn totals(entries: [Entry]) -> List<Text> {
+  if entries.is_empty() { return ["There is nothing to bill."] }
+  var lines: List<Text> = ["The total is {amount(entries)}."]
+  for client, own in entries.group_by(entry => entry.tally.task.client) {
+    lines.push("{client} is billed {amount(own)}.")
+  }
+
+  lines
+}
+
+fn day_lines(entries: [Entry], local: Zone) -> List<Text> {
+  count = entries.size.with_noun("entry", "entries")
+  var lines: List<Text> = ["{words.date(entries[0].tally.date)} has {count}."]
+  for index, entry in entries {
+    lines.push("Entry {index + 1}. {explain(entry, local).join(" ")}")
+  }
+
+  lines
+}
+
+// Returns the totals, then anything to check, and then each day. Each entry has one line, so that
+// a screen reader's arrow keys go from entry to entry, and a blank line begins each section.
+pub fn read_aloud(bill: Bill, local: Zone) -> Text {
+  var sections: List<List<Text>> = [totals(bill.entries)]
+  to_check = warnings(bill, local)
+  if not to_check.is_empty() {
+    heading: List<Text> = ["You have {to_check.size.with_noun("thing")} to check."]
+    sections.push(heading + to_check)
+  }
+
+  for day in bill.entries.chunks_by(entry => entry.tally.date) {
+    sections.push(day_lines(day, local))
+  }
+
+  sections.map(lines => "{lines.join("\n")}\n").join("\n")
 }

@@ -1,4 +1,4 @@
-import ./billing { Bill, Practice }
+import ./billing { Practice }
 import ./samples { at, drafting, research, timer }
 import ./terms { Terms }
 import ./timers { Timer }
@@ -65,4 +65,56 @@ test "an entry with no time left says so" {
     "All of its time went to other tasks.",
     "It lost a tie for 1 hour to work for Acme on Merger, drafting.",
   ]
+}
+
+fn warnings_for(timers: [Timer]) -> List<Text> { warnings(bill_for(timers), Zone.new_utc()) }
+
+test "each timer that's set aside is announced, with the reason and what to do" {
+  opening = "A timer was set aside and is not billed. It is work for Acme on Merger, drafting. "
+  expect warnings_for([timer(drafting, at(9), at(18))]) == [
+    opening
+      + "It ran from 9 AM on Monday, January 4, 2027, to 6 PM on Monday, January 4, 2027. "
+      + "That is 9 hours without a break. Correct it, or mark it confirmed.",
+  ]
+  expect warnings_for([timer(drafting, at(23), at(30))]) == [
+    opening
+      + "It ran from 11 PM on Monday, January 4, 2027, to 6 AM on Tuesday, January 5, 2027. "
+      + "That is 7 hours through the night. Correct it, or mark it confirmed.",
+  ]
+}
+
+test "a tie is announced" {
+  expect warnings_for([timer(research, at(9), at(10)), timer(drafting, at(9), at(10))]) == [
+    "On Monday, January 4, 2027, two timers started together and stopped together. "
+      + "By alphabetical order, 1 hour went to work for Acme on Merger, drafting. "
+      + "The other timer is work for Baker on Lease, research. "
+      + "If that is wrong, correct one of them.",
+  ]
+}
+
+expect read_aloud(bill_for([]), Zone.new_utc()) == "There is nothing to bill.\n"
+
+test "the totals come first, then what to check, and then each day" {
+  bill = bill_for([
+    timer(drafting, at(9), at(10)),
+    timer(research, at(10), at(11)),
+    timer(drafting, at(33), at(34)),
+    timer(research, at(36), none),
+  ])
+  expect read_aloud(bill, Zone.new_utc()) == """
+    The total is 800 dollars, for 3 hours.
+    Acme is billed 600 dollars, for 2 hours.
+    Baker is billed 200 dollars, for 1 hour.
+
+    You have 1 thing to check.
+    A timer was set aside and is not billed. It is work for Baker on Lease, research. It ran from noon on Tuesday, January 5, 2027, and was never stopped. Give it a stop time.
+
+    Monday, January 4, 2027 has 2 entries.
+    Entry 1. This is work for Acme on Merger, drafting. It comes to 300 dollars, for 1 hour. You spent 1 hour, from 9 AM to 10 AM.
+    Entry 2. This is work for Baker on Lease, research. It comes to 200 dollars, for 1 hour. You spent 1 hour, from 10 AM to 11 AM.
+
+    Tuesday, January 5, 2027 has 1 entry.
+    Entry 1. This is work for Acme on Merger, drafting. It comes to 300 dollars, for 1 hour. You spent 1 hour, from 9 AM to 10 AM.
+
+    """
 }
