@@ -1,0 +1,34 @@
+import ./words
+
+test "lines are tidied and numbered, and blank lines and comments are skipped" {
+  var seen = List<Text>()
+  each_line("\u{feff} a \t\u{a0}b \r\n\n # note\nc", (number, line) => seen.push("{number} {line}"))
+  expect seen == ["1 a b", "4 c"]
+  expect each_line("a\nb\u{1b}", (_, _) => {}) fails BadLine { number: 2, .. }
+}
+
+test "durations" {
+  expect duration("1 Minute") == 1
+  expect duration("0.25 hours") == 15
+  expect duration("7 hours 30 minutes") == 450
+  expect duration(each("6", "0.01 hours", "-1 hours", "2 days", "90000000000000000 hours")) is none
+}
+
+test "times of day" {
+  expect time_of_day(each("2:05 PM", "2:05pm", "02:05 p.m.", "14:05")) == 14 * 60 + 5
+  expect time_of_day(each("12 AM", "Midnight", "00:00")) == 0
+  expect time_of_day(each("12 PM", "noon", "12:00")) == 12 * 60
+  expect time_of_day(
+    each("2:00", "14", "24:00", "13 PM", "0 AM", "9:5 AM", "09:60", "09:00:30", "")
+  ) fails Mistake { .. }
+}
+
+test "a range can't mix the two clocks" {
+  expect two_times("10:00", "11:30 PM") fails Mistake { .. }
+  expect two_times("10:00", "noon") == (600, 720)
+}
+
+test "what's spoken can be typed back" (minute: MinuteOfDay) {
+  expect time_of_day(words.clock(minute)) == minute % minutes_in_day
+  expect duration(words.duration(minute)) == minute
+}
