@@ -1,7 +1,7 @@
 // What the terms file and the timers file share: lines, names, lengths of time and times of day.
 // They're written as they'd be spoken, and capitals and extra spaces make no difference.
 import unicode
-import ./terms { MinuteOfDay, minutes_in_day }
+import ./terms { MinuteOfDay }
 
 // What's wrong with a phrase, and how to mend it, in whole sentences.
 pub data Mistake { advice: Text }
@@ -99,9 +99,4 @@ pub fn two_times(from: Str, to: Str) -> (MinuteOfDay, MinuteOfDay) {
   }
 
   (first.minute, second.minute)
-}
-
-// A range that stops at midnight stops at the end of its day.
-pub fn end_of_range(start: MinuteOfDay, stop: MinuteOfDay) -> MinuteOfDay {
-  if stop == 0 and start > 0 { minutes_in_day } else { stop }
 }

@@ -1,3 +1,4 @@
+import ./terms { minutes_in_day }
 import ./words
 
 test "lines are tidied and numbered, and blank lines and comments are skipped" {

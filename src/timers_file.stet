@@ -1,0 +1,138 @@
+// Reads timers, from lines such as "9 AM to 10:30 AM; Acme; Merger; work; drafting", each of which
+// comes after a line such as "Date: 2027-01-04".
+import time { Date }
+import unicode
+import zone { LocalTime, Zone }
+import ./billing { Practice }
+import ./phrases { refuse }
+import ./terms { MinuteOfDay, minutes_in_day }
+import ./timers { Activity, Minute, Task, Timer, minute_at }
+import ./words
+
+const out_of_range = "Only the years 1 to 9998 can be billed."
+
+fn read_date(text: Str) -> Date {
+  Date.parse(text.trim()) else fail refuse("Write a date like 2027-01-04, with the year first.")
+}
+
+// Which of two minutes is meant, on the night when the clocks go back.
+type Occurrence = first | second
+
+fn split_occurrence(text: Str) -> (Occurrence?, Str) {
+  bare = text.trim_prefix("the ")
+  for which in Occurrence.all {
+    if bare.strip_prefix("{which.name} ") is some(rest) { return (which, rest) }
+  }
+
+  (none, text)
+}
+
+fn real_minute(local: Zone, date: Date, clock: MinuteOfDay, which: Occurrence?) -> Minute {
+  midnight = LocalTime { date, time: time.time_of_day(Moment.epoch()) }
+  wall = midnight.plus(1m * clock) else fail refuse(out_of_range)
+  shown = words.clock(clock)
+  moment = match (local.to_moment(wall), which) {
+    (:unique(only), none) => only
+    (:unique(_), some(_)) =>
+      fail refuse("{shown} happens only once that day. Leave out first or second.")
+    (:ambiguous(earlier, _), some(:first)) => earlier
+    (:ambiguous(_, later), some(:second)) => later
+    (:ambiguous(_, _), none) => {
+      fail refuse(
+        "The clocks went back that night. Write the first {shown}, or the second {shown}."
+      )
+    }
+    (:skipped(_, _), _) => fail refuse("The clocks went forward that night, and skipped {shown}.")
+  }
+
+  minute_at(moment) else fail refuse(out_of_range)
+}
+
+// Reads "9 am to 5 pm", "11 pm to 1 am on 2027-01-05" or "4 pm onward", in lower case.
+fn read_times(text: Str, date: Date, local: Zone) -> (Minute, Minute?) {
+  if text.strip_suffix(" onward") is some(from) {
+    (which, clock) = split_occurrence(from)
+    return (real_minute(local, date, phrases.time_of_day(clock), which), none)
+  }
+
+  [from, to] = text.split_text(" to ")
+    else fail refuse("Begin with the times, like 9 AM to 10:30 AM, or 9 AM onward.")
+  (until, stop_date) = to.cut_text(" on ")
+  (start_which, start_text) = split_occurrence(from)
+  (stop_which, stop_text) = split_occurrence(until)
+  (start_clock, stop_clock) = phrases.two_times(start_text, stop_text)
+  start = real_minute(local, date, start_clock, start_which)
+  stop = if stop_date is some(given) {
+    real_minute(local, read_date(given), stop_clock, stop_which)
+  } else {
+    // A stop at midnight is at the end of the day.
+    is_day_end = stop_clock == 0 and start_clock > 0
+    real_minute(local, date, if is_day_end { minutes_in_day } else { stop_clock }, stop_which)
+  }
+
+  if stop < start {
+    fail refuse(
+      "It stops before it starts. For a later day, write like 11 PM to 1 AM on 2027-01-05."
+    )
+  }
+
+  (start, stop)
+}
+
+// Capitals can't be heard, so names that differ only by those all get the first one's spelling.
+type Spellings = Map<Text, Text>
+
+fn usual_spelling(edit known: Spellings, name: Str) -> Text {
+  if name.is_empty() {
+    fail refuse("A timer needs both a matter and a description.")
+  }
+
+  known.get_or_insert(unicode.name_key(name), name)
+}
+
+type Reader {
+  clients: Spellings,
+  matters: Spellings = Map(),
+  descriptions: Spellings = Map(),
+  date: Date? = none,
+  timers: List<Timer> = [],
+}
+
+fn Reader.add_line(edit self, line: Str, local: Zone) {
+  (label, value) = line.cut(':')
+  if label.trim().equals_no_case_ascii("date") and value is some(text) {
+    @date = read_date(text)
+    return
+  }
+
+  date = @date else fail refuse("Before the first timer, put a line like Date: 2027-01-04.")
+  var parts = line.split(';').map(part => part.trim())
+  is_confirmed = parts.size == 6 and parts[5].equals_no_case_ascii("confirmed")
+  if is_confirmed { parts.truncate(5) }
+  [times, client, matter, activity, description] = parts else fail refuse(
+    "A timer has five parts, with semicolons between them: times, client, matter, activity and "
+      + "description. The word confirmed can be a sixth."
+  )
+
+  (start, stop) = read_times(times.lower_ascii(), date, local)
+  task = Task {
+    client: @clients.get(unicode.name_key(client))
+      else fail refuse(words.sentence("The terms have no client named {client}")),
+    matter: usual_spelling(edit @matters, matter),
+    activity: Activity.from_name(activity.lower_ascii())
+      else fail refuse("The activity can be work, call or travel."),
+    description: usual_spelling(edit @descriptions, description),
+  }
+
+  @timers.push(Timer { task, start, stop, is_confirmed })
+}
+
+// Times are in the practice's zone, and every timer has to be for one of its clients.
+pub fn read(text: Str, practice: Practice) -> List<Timer> {
+  var reader = Reader {
+    clients: Map.of(practice.clients.keys(), name => (unicode.name_key(name), name)),
+  }
+
+  phrases.each_line(text, (_, line) => reader.add_line(line, practice.zone))
+  reader.timers
+}

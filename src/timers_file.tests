@@ -1,0 +1,91 @@
+import ./phrases { BadLine }
+import ./samples { at, chicago, drafting, research, timer, utc_minute }
+import ./terms { Terms }
+
+fn practice(local: Zone = Zone.new_utc()) -> Practice {
+  Practice {
+    zone: local,
+    clients: Map.of(["Acme", "Baker"], name => (Text(name), Terms { rate: 1 })),
+  }
+}
+
+test "timers are read, and names are matched without their capitals or spacing" {
+  expect read(
+    """
+      Date: 2027-01-04
+      9 AM to 10:30 AM; Acme; Merger; work; drafting
+      22:00 to midnight;ACME ;  merger; Work; Drafting
+      11 PM to 9 AM on 2027-01-05; baker; Lease; work; research; Confirmed
+
+      date: 2027-01-05
+      4 PM onward; Baker; Lease; call; research
+      """,
+    practice(),
+  )
+    == [
+      timer(drafting, at(9), at(10, 30)),
+      timer(drafting, at(22), at(24)),
+      Timer { ..timer(research, at(23), at(33)), is_confirmed: true },
+      timer(Task { ..research, activity: :call }, at(40), none),
+    ]
+}
+
+test "a bad timer is refused, with its line" {
+  line = each(
+    "2 PM to 1 PM; Acme; Merger; work; drafting",
+    "1:00 to 2:00; Acme; Merger; work; drafting",
+    "1 PM; Acme; Merger; work; drafting",
+    "1 PM to 2 PM on Tuesday; Acme; Merger; work; drafting",
+    "1 PM to 2 PM on 9999-12-31; Acme; Merger; work; drafting",
+    "1 PM to 2 PM; Cole; Merger; work; drafting",
+    "1 PM to 2 PM; Acme; ; work; drafting",
+    "1 PM to 2 PM; Acme; Merger; nap; drafting",
+    "1 PM to 2 PM; Acme; Merger; work",
+    "1 PM to 2 PM; Acme; Merger; work; drafting; sure",
+    "Date: 2027-02-30",
+  )
+  expect read("Date: 2027-01-04\n{line}", practice()) fails BadLine { number: 2, .. }
+}
+
+expect read("1 PM to 2 PM; Acme; Merger; work; drafting", practice()) fails BadLine {
+  number: 1,
+  ..,
+}
+
+fn in_chicago(date: Str, times: Str) -> List<Timer> {
+  read("Date: {date}\n{times}; Acme; Merger; work; drafting", practice(chicago()))
+}
+
+test "a timer has its real length when the clocks change" {
+  expect in_chicago("2027-03-14", "1:30 AM to 3:30 AM")
+    == [timer(drafting, utc_minute("2027-03-14T07:30"), utc_minute("2027-03-14T08:30"))]
+  expect in_chicago("2027-11-07", "first 1:45 AM to the second 1:15 AM")
+    == [timer(drafting, utc_minute("2027-11-07T06:45"), utc_minute("2027-11-07T07:15"))]
+}
+
+test "a time that didn't happen exactly once isn't guessed at" {
+  expect in_chicago("2027-03-14", "2:30 AM onward") fails BadLine {
+    advice: "The clocks went forward that night, and skipped 2:30 AM.",
+    ..,
+  }
+
+  expect in_chicago("2027-11-07", "1:30 AM onward") fails BadLine {
+    advice: "The clocks went back that night. Write the first 1:30 AM, or the second 1:30 AM.",
+    ..,
+  }
+
+  expect in_chicago("2027-11-08", "the second 1:30 AM onward") fails BadLine { .. }
+}
+
+test "any date and times are read or refused, without a panic" (
+  date: Date,
+  clock: MinuteOfDay,
+  noise: Text,
+) {
+  _ = in_chicago(
+    "{date}",
+    each("{words.clock(clock)} to midnight", "{noise} onward", noise),
+  ) catch _ {
+    return
+  }
+}
