@@ -32,7 +32,7 @@ fn time_lost(loss: Loss, minutes: Int) -> Text {
   (length, other) = (duration(minutes), task_name(loss.to))
   sentence(match loss.reason {
     :interrupted => "It gave up {length} to {other}"
-    :replaced_travel => "{length} of the trip counted instead as {other}"
+    :replaced_travel => "Of the trip, {length} counted instead as {other}"
     :tied => "It lost a tie for {length} to {other}"
   })
 }

@@ -44,7 +44,7 @@ test "an interruption, rounding, the cap and the after-hours rate are each expla
 test "travel says what replaced it, and its rate" {
   trip = [timer(riding, at(9), at(11)), timer(research, at(10), at(10, 31))]
   expect first_entry(trip, Terms { ..plain, travel_percent: 50, rounding: :down })[3..] == [
-    "31 minutes of the trip counted instead as work for Baker on Lease, research.",
+    "Of the trip, 31 minutes counted instead as work for Baker on Lease, research.",
     "Rounding to increments of 6 minutes removed 5 minutes.",
     "It bills 1 hour and 24 minutes of travel at 50 percent of your rate.",
   ]

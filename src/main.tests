@@ -1,0 +1,44 @@
+// These tests run the real main on a simulated machine.
+import server/scenarios { CommandResult, run_command, write_file }
+
+const example_terms: Str = embed "../example/terms.txt"
+const example_timers: Str = embed "../example/timers.txt"
+const example_spoken: Str = embed "../example/spoken.txt"
+
+fn with_example(scene: fn()) {
+  files = [("terms", example_terms), ("timers", example_timers)]
+  scenarios.run(main, autostart: false, files: files.map(x => (x.0, x.1.bytes)), scene)
+}
+
+test "the example is read aloud" with scenarios {
+  with_example(() => {
+    expect run_command("terms timers") == CommandResult { stdout: example_spoken }
+  })
+}
+
+test "a mistake is reported by file and line, and nothing is billed" with scenarios {
+  with_example(() => {
+    write_file("bad", "Date: 2027-01-04\n9 AM to 10 AM; Cole; Will; work; drafting\n")
+    expect run_command("terms bad") == CommandResult {
+      exit_code: 1,
+      stderr: "Line 2 of the timers file needs fixing. The terms have no client named Cole.\n",
+    }
+
+    write_file("bad", "Time zone: UTC\nRate\n")
+    expect run_command("bad timers") == CommandResult {
+      exit_code: 1,
+      stderr: "Line 2 of the terms file needs fixing. Write a label, a colon, and then a value.\n",
+    }
+  })
+}
+
+test "a missing file or argument exits with 2" with scenarios {
+  with_example(() => {
+    expect run_command("terms gone") == CommandResult {
+      exit_code: 2,
+      stderr: "The timers file could not be read. gone: no such file or folder\n",
+    }
+
+    expect run_command("terms").exit_code == 2
+  })
+}

@@ -1,0 +1,43 @@
+#!/usr/bin/env python3
+# Runs the built program on far more timers than a career has, and on a pile that all overlap.
+import datetime
+import os
+import subprocess
+
+CLIENTS = 50
+with open("terms", "w") as terms:
+    terms.write("Time zone: America/Chicago\n")
+    for client in range(CLIENTS):
+        terms.write(f"Client: C{client}\nRate: 60\nIncrement: 1 minute\n")
+
+
+def clock(minute):
+    return f"{minute // 60:02}:{minute % 60:02}"
+
+
+# At a dollar a minute with no rounding, the total is the number of real minutes.
+def expect_minutes(lines, minutes):
+    with open("timers", "w") as timers:
+        timers.write("\n".join(lines))
+    run = subprocess.run([os.environ["PROGRAM"], "terms", "timers"], capture_output=True, text=True)
+    assert run.returncode == 0, run.stderr
+    total = run.stdout.partition("\n")[0]
+    assert total.startswith(f"The total is {minutes:,} dollars,"), total
+
+
+DAYS = 5000
+career = []
+for day in range(DAYS):
+    career.append(f"Date: {datetime.date(2020, 1, 1) + datetime.timedelta(day)}")
+    for n in range(40):
+        start = 8 * 60 + n * 15
+        activity = ["work", "call", "travel"][n % 3]
+        career.append(
+            f"{clock(start)} to {clock(start + 25)}; C{(day + n) % CLIENTS}; M; {activity}; task {n}"
+        )
+expect_minutes(career, DAYS * (39 * 15 + 25))
+
+pile = ["Date: 2027-01-04"]
+for n in range(2000):
+    pile.append(f"{clock(540 + n % 200)} to {clock(1000 - n % 201)}; C{n % CLIENTS}; M; work; task {n}")
+expect_minutes(pile, 460)
