@@ -2,6 +2,7 @@
 import cli
 import io
 import ./billing
+import ./entries_csv
 import ./narration
 import ./phrases { BadLine }
 import ./terms_file
@@ -11,6 +12,7 @@ import ./timers_file
 data Options {
   terms: cli.File,   // the time zone and each client's terms
   timers: cli.File,  // the timers, one on each line
+  csv: Bool,         // print the entries as CSV, and say what to check on standard error
 }
 
 Options is cli.Cli { terms as "TERMS", timers as "TIMERS" }
@@ -36,7 +38,14 @@ fn run(options: Options) {
   practice = terms_file.read(terms_text) catch line { fail mistake_in("terms", line) }
   timers = timers_file.read(timers_text, practice) catch line { fail mistake_in("timers", line) }
   bill = billing.bill(practice, timers) catch _ { panic("the reader refuses an unknown client") }
-  io.write_stdout(narration.read_aloud(bill, practice.zone)) catch e {
+  output = if options.csv {
+    for warning in narration.warnings(bill, practice.zone) { io.print_error(warning) }
+    entries_csv.write(bill.entries)
+  } else {
+    narration.read_aloud(bill, practice.zone)
+  }
+
+  io.write_stdout(output) catch e {
     fail Failure { exit_code: 3, message: "The output is incomplete. {e.unquoted()}" }
   }
 }

@@ -42,3 +42,23 @@ test "a missing file or argument exits with 2" with scenarios {
     expect run_command("terms").exit_code == 2
   })
 }
+
+test "CSV has the entries that bill something, and what to check is still said" with scenarios {
+  with_example(() => {
+    write_file(
+      "day",
+      """
+        Date: 2027-01-04
+        4:30 PM to 5:20 PM; Baker; Lease; work; reading, noting
+        4:40 PM to 5 PM; Acme; Merger; travel; taxi
+        8 PM onward; Baker; Lease; work; research
+        """,
+    )
+    expect run_command("--csv terms day") == CommandResult {
+      stdout: "date,client,matter,activity,description,billed minutes,after-hours minutes,fee\r\n"
+        + "2027-01-04,Baker,Lease,work,\"reading, noting\",60,20,280.00\r\n",
+      stderr: "A timer was set aside and is not billed. It is work for Baker on Lease, research. "
+        + "It ran from 8 PM on Monday, January 4, 2027, and was never stopped. Give it a stop time.\n",
+    }
+  })
+}
