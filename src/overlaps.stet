@@ -22,14 +22,56 @@ pub fn reason_for_losing(loser: Session, winner: Session) -> Reason {
   if loser.rank() == winner.rank() { :tied } else { :interrupted }
 }
 
+// The winner was running throughout. If it's travel then so is all that it overlaps, and among its
+// own kind, nothing that it overlaps began later.
+pub spec fn is_fair(stretch: Stretch, sessions: [Session]) -> Bool {
+  winner = sessions.get(stretch.winner) else return false
+  winner.span.start <= stretch.span.start
+    and stretch.span.stop <= winner.span.stop
+    and every other in sessions {
+      if other.span.start < stretch.span.stop and stretch.span.start < other.span.stop {
+        if (other.task.activity == :travel) == (winner.task.activity == :travel) {
+          other.span.start <= winner.span.start
+        } else {
+          other.task.activity == :travel
+        }
+      }
+    }
+}
+
 // Returns the stretches in order of time. The sessions have to be in order of their starts, and a
 // tie goes to the one that's listed first.
 pub fn award(sessions: [Session]) -> List<Stretch> {
   require every i in 1..sessions.size { sessions[i - 1].span.start <= sessions[i].span.start }
 
+  // No minute is given twice, each is given fairly, and none that was timed is left out.
+  claim every i in 1..result.size { result[i - 1].span.stop <= result[i].span.start }
+  claim every stretch in result { is_fair(stretch, sessions) }
+  claim every session in sessions {
+    every minute: Minute {
+      if session.span.has(minute) {
+        any stretch in result { stretch.span.has(minute) }
+      }
+    }
+  }
+
   var stretches = List<Stretch>(), running = List<Size>(), next: Size = 0
   var now: Minute = sessions.first()?.span.start else return stretches
   while next < sessions.size or not running.is_empty() {
+    invariant next <= sessions.size
+    invariant every index in running { index < next and sessions[index].span.has(now) }
+    invariant every index in 0..next { sessions[index].span.stop <= now or running.has(index) }
+    invariant every index in next..sessions.size { now <= sessions[index].span.start }
+    invariant every stretch in stretches { stretch.span.stop <= now and is_fair(stretch, sessions) }
+    invariant every i in 1..stretches.size { stretches[i - 1].span.stop <= stretches[i].span.start }
+    invariant every session in sessions {
+      every minute: Minute {
+        if session.span.has(minute) and minute < now {
+          any stretch in stretches { stretch.span.has(minute) }
+        }
+      }
+    }
+
     if next < sessions.size and (running.is_empty() or sessions[next].span.start == now) {
       now = sessions[next].span.start
       running.push(next)
@@ -38,7 +80,10 @@ pub fn award(sessions: [Session]) -> List<Stretch> {
     }
 
     var winner = running[0], stop = sessions[winner].span.stop
-    for index in running {
+    for at, index in running {
+      invariant running.has(winner) and now < stop <= sessions[winner].span.stop
+      invariant every seen in running[..at] { sessions[seen].rank() <= sessions[winner].rank() }
+
       if sessions[index].rank() > sessions[winner].rank() { winner = index }
       stop = min(stop, sessions[index].span.stop)
     }

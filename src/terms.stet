@@ -87,6 +87,33 @@ pub fn Terms.charge(self, worked: Minutes, already: Size) -> Charge {
   require worked.travel == 0 or worked.ordinary + worked.after_hours == 0
   require already <= (@daily_cap else already)
 
+  claim result.worked == worked
+  claim result.payable
+    == worked.ordinary
+      + (if @after_hours_percent > 0 { worked.after_hours } else { 0 })
+      + (if @travel_percent > 0 { worked.travel } else { 0 })
+
+  // Rounding gives whole increments, and moves by less than one, in the client's direction.
+  spec added = result.rounded - result.payable
+  claim result.rounded % @increment == 0
+  claim match @rounding {
+    :up => 0 <= added < @increment
+    :nearest => -@increment < 2 * added <= @increment
+    :down => -@increment < added <= 0
+  }
+
+  // The cap is kept, and only removes an increment that wouldn't fit.
+  spec total = result.billed.total()
+  claim total <= result.rounded and total % @increment == 0
+  claim if @daily_cap is some(cap) { already + total <= cap }
+  claim total == result.rounded or (@daily_cap is some(cap) and already + total + @increment > cap)
+
+  // Nobody pays for a task that took no time, or an after-hours rate for work in office hours.
+  claim if worked.total() == 0 { result.fee == 0 }
+  claim if worked.ordinary > 0 or worked.after_hours == 0 {
+    result.billed.after_hours <= worked.after_hours
+  }
+
   payable = @payable(worked)
   rounded = @round(payable.total())
   allowed = if @daily_cap is some(cap) {

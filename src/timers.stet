@@ -14,6 +14,8 @@ pub data Span { start: Minute, stop: Minute } where start < stop
 
 pub fn Span.minutes(self) -> Int { @stop - @start }
 
+pub spec fn Span.has(self, minute: Int) -> Bool { @start <= minute < @stop }
+
 pub type Activity = work | call | travel
 
 // Timers are for the same task if all four fields are equal.
