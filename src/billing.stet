@@ -64,3 +64,22 @@ pub fn bill(practice: Practice, timers: [Timer]) -> Bill {
 
   bill_runs(practice, runs.join(timers), runs.join(timers.filter(timer => timer.is_confirmed)))
 }
+
+// Stopping and restarting a timer without a gap leaves the whole bill as it was. `after` is
+// `before` in any order, but with `first` and `second` in place of `whole`.
+pub proof fn restart_changes_nothing(
+  practice: Practice,
+  before: [Timer],
+  after: [Timer],
+  whole: Timer,
+  first: Timer,
+  second: Timer,
+) {
+  require runs.is_split(whole, first, second)
+  require is_permutation(before + [first, second], after + [whole])
+  claim if bill(practice, before) returns original {
+    if bill(practice, after) returns restarted { identical(restarted, original) }
+  }
+
+  runs.restart_leaves_no_trace(before, after, whole, first, second)
+}

@@ -2,7 +2,6 @@
 //
 // A restart mustn't make a timer look newer than one that interrupted it, or make a forgotten timer
 // look like two short ones. So everything else works on runs, which keep no trace of a restart.
-import sorted
 import ./timers { Activity, Minute, Task, Timer }
 
 // An unbroken stretch on one task. `stop` is none if it never ended.
@@ -29,19 +28,62 @@ fn Mark.task(self) -> Task {
 // How many more of a task's timers started than stopped at a minute.
 data Change { mark: Mark, started: Int }
 
-// Lists the changes by task and then by minute. A stop and a start that coincide cancel out.
-fn changes(timers: [Timer]) -> List<Change> {
-  var started = sorted.SortedMap<Mark, Int>.new()
-  for timer in timers {
+spec fn effect(timer: Timer, at: Mark) -> Int {
+  (if mark(timer.task, timer.start) == at { 1 } else { 0 })
+    - (if timer.stop is some(stop) and mark(timer.task, stop) == at { 1 } else { 0 })
+}
+
+spec fn net(timers: [Timer], at: Mark) -> Int { timers.sum(timer => effect(timer, at)) }
+
+fn count_starts(timers: [Timer]) -> Map<Mark, Int> {
+  claim every at: Mark { (result.get(at) else 0) == net(timers, at) }
+
+  var started = Map<Mark, Int>()
+  for done, timer in timers {
+    invariant every at: Mark { (started.get(at) else 0) == net(timers[..done], at) }
+
     started.get_or_insert(mark(timer.task, timer.start), 0) += 1
     if timer.stop is some(stop) { started.get_or_insert(mark(timer.task, stop), 0) -= 1 }
   }
 
-  var result = List<Change>()
-  for (key, count) in started.pairs() {
-    if count != 0 { result.push(Change { mark: key, started: count }) }
+  started
+}
+
+// Lists the changes by task and then by minute. A stop and a start that coincide cancel out.
+fn changes(timers: [Timer]) -> List<Change> {
+  claim result.strictly_sorted((a, b) => a.mark < b.mark)
+  claim every change in result {
+    change.started == net(timers, change.mark) and change.started != 0
   }
 
+  claim every change: Change {
+    if change.started == net(timers, change.mark) and change.started != 0 { result.has(change) }
+  }
+
+  counts = count_starts(timers).entry_list()
+  var result = List<Change>()
+  for done, count in counts {
+    invariant every change in result {
+      any i in 0..done {
+        counts[i].key == change.mark and counts[i].value == change.started
+      }
+    }
+
+    invariant every change in result { change.started != 0 }
+    invariant every j in 0..result.size {
+      every i in 0..j { result[i].mark != result[j].mark }
+    }
+
+    invariant every seen in counts[..done] {
+      seen.value == 0 or result.has(Change { mark: seen.key, started: seen.value })
+    }
+
+    if count.value != 0 {
+      result.push(Change { mark: count.key, started: count.value })
+    }
+  }
+
+  result.sort_by(change => change.mark)
   result
 }
 
@@ -68,3 +110,67 @@ fn pair_up(all: [Change]) -> List<Run> {
 
 // Returns the runs that the timers make, in an order that doesn't depend on the timers' order.
 pub fn join(timers: [Timer]) -> List<Run> { pair_up(changes(timers)) }
+
+// True if `first` and `second` are `whole`, stopped and restarted without a gap.
+pub spec fn is_split(whole: Timer, first: Timer, second: Timer) -> Bool {
+  [first, second].all(half => half.task == whole.task and half.is_confirmed == whole.is_confirmed)
+    and first.start == whole.start
+    and first.stop == second.start
+    and second.stop == whole.stop
+}
+
+pub spec fn joins_alike(a: [Timer], b: [Timer]) -> Bool {
+  if join(a) returns of_a {
+    if join(b) returns of_b { of_a == of_b }
+  }
+}
+
+proof fn same_net_same_runs(a: [Timer], b: [Timer]) {
+  require every at: Mark { net(a, at) == net(b, at) }
+  claim joins_alike(a, b)
+
+  if changes(a) returns of_a {
+    if changes(b) returns of_b { same_members_sorted(of_a, of_b, (x, y) => x.mark < y.mark) }
+  }
+}
+
+proof fn net_of_confirmed(timers: [Timer], at: Mark) {
+  claim net(timers.filter(timer => timer.is_confirmed), at)
+    == timers.sum(timer => if timer.is_confirmed { effect(timer, at) } else { 0 })
+}
+
+// `after` is `before` in any order, but with `first` and `second` in place of `whole`.
+pub proof fn restart_leaves_no_trace(
+  before: [Timer],
+  after: [Timer],
+  whole: Timer,
+  first: Timer,
+  second: Timer,
+) {
+  require is_split(whole, first, second)
+  require is_permutation(before + [first, second], after + [whole])
+  claim joins_alike(after, before)
+  claim joins_alike(
+    after.filter(timer => timer.is_confirmed),
+    before.filter(timer => timer.is_confirmed),
+  )
+
+  prove every at: Mark { net(before, at) == net(after, at) } by {
+    permutation_sum(before + [first, second], after + [whole], timer => effect(timer, at))
+  }
+
+  same_net_same_runs(after, before)
+  spec confirmed_before = before.filter(timer => timer.is_confirmed)
+  spec confirmed_after = after.filter(timer => timer.is_confirmed)
+  prove every at: Mark { net(confirmed_before, at) == net(confirmed_after, at) } by {
+    net_of_confirmed(before, at)
+    net_of_confirmed(after, at)
+    permutation_sum(before + [first, second], after + [whole], timer => if timer.is_confirmed {
+      effect(timer, at)
+    } else {
+      0
+    })
+  }
+
+  same_net_same_runs(confirmed_after, confirmed_before)
+}
