@@ -6,7 +6,7 @@ import ./forgotten { SetAside }
 import ./runs { Run }
 import ./tally { Tally }
 import ./terms { Charge, Terms }
-import ./timers { Task, Timer }
+import ./timers { Minute, Task, Timer }
 
 pub const default_longest_timer = 8 * 60
 
@@ -24,6 +24,44 @@ pub data Bill { entries: List<Entry>, set_aside: List<SetAside> }
 
 pub data UnknownClient { name: Text }
 
+// How many of the entries' spans have this minute.
+pub spec fn times_billed(entries: [Entry], minute: Int) -> Int {
+  entries.sum(entry => entry.tally.times_counted(minute))
+}
+
+pub spec fn minutes_billed(entries: [Entry], date: Date, client: Str) -> Int {
+  entries.sum(entry => {
+    billed = entry.charge.billed
+    is_counted = entry.tally.date == date and entry.tally.task.client == client
+    if is_counted { billed.ordinary + billed.after_hours + billed.travel } else { 0 }
+  })
+}
+
+pub spec fn keeps_caps(entries: [Entry], clients: Map<Text, Terms>) -> Bool {
+  every client, agreed in clients {
+    every date: Date {
+      if agreed.daily_cap is some(cap) { minutes_billed(entries, date, client) <= cap }
+    }
+  }
+}
+
+// The entry bills less than one increment more than the real minutes in its spans.
+pub spec fn is_rounded_once(entry: Entry, clients: Map<Text, Terms>) -> Bool {
+  billed = entry.charge.billed
+  clients.get(entry.tally.task.client) is some(agreed)
+    and billed.ordinary + billed.after_hours + billed.travel
+      < entry.tally.spans.sum(span => span.stop - span.start) + agreed.increment
+}
+
+pub spec fn has_no_repeats(entries: [Entry]) -> Bool {
+  every j in 0..entries.size {
+    every i in 0..j {
+      entries[i].tally.date != entries[j].tally.date
+        or entries[i].tally.task != entries[j].tally.task
+    }
+  }
+}
+
 // Ignores capitals, so that how a task was typed can't decide a tie.
 fn alphabetical(task: Task) -> List<Text> {
   [task.client, task.matter, task.description].map(name => unicode.name_key(name))
@@ -31,8 +69,30 @@ fn alphabetical(task: Task) -> List<Text> {
 
 // Charges each tally in turn, out of what the earlier ones left of their client's cap for the day.
 fn charge_in_order(tallies: [Tally], clients: Map<Text, Terms>) -> List<Entry> {
+  claim result.size == tallies.size
+    and every i in 0..tallies.size { identical(result[i].tally, tallies[i]) }
+  claim every minute: Minute {
+    times_billed(result, minute) == tally.times_counted(tallies, minute)
+  }
+
+  claim keeps_caps(result, clients)
+  claim every entry in result { is_rounded_once(entry, clients) }
+
   var entries = List<Entry>(), used = Map<(Date, Text), Size>()
-  for each in tallies {
+  for done, each in tallies {
+    invariant entries.size == done
+      and every i in 0..done { identical(entries[i].tally, tallies[i]) }
+    invariant every minute: Minute {
+      times_billed(entries, minute) == tally.times_counted(tallies[..done], minute)
+    }
+
+    invariant every day: (Date, Text) {
+      (used.get(day) else 0) == minutes_billed(entries, day.0, day.1)
+    }
+
+    invariant keeps_caps(entries, clients)
+    invariant every entry in entries { is_rounded_once(entry, clients) }
+
     day = (each.date, each.task.client)
     already = used.get(day) else 0
     agreed = clients[each.task.client]
@@ -45,6 +105,11 @@ fn charge_in_order(tallies: [Tally], clients: Map<Text, Terms>) -> List<Entry> {
 }
 
 fn bill_runs(practice: Practice, all: [Run], confirmed: [Run]) -> Bill {
+  claim every minute: Minute { times_billed(result.entries, minute) <= 1 }
+  claim keeps_caps(result.entries, practice.clients)
+  claim has_no_repeats(result.entries)
+  claim every entry in result.entries { is_rounded_once(entry, practice.clients) }
+
   ordered = all.sorted_by(run => (run.start, alphabetical(run.task)))
   sifted = forgotten.sift(ordered, confirmed, practice.zone, practice.longest_timer)
   var tallies = tally.gather(sifted.sessions, practice.zone, practice.clients)
@@ -58,6 +123,22 @@ fn bill_runs(practice: Practice, all: [Run], confirmed: [Run]) -> Bill {
 
 // The timers can be in any order. Names are compared exactly.
 pub fn bill(practice: Practice, timers: [Timer]) -> Bill {
+  claim fails == timers.any(timer => not practice.clients.has(timer.task.client))
+
+  // No real minute is billed twice, whether to two clients or to one.
+  claim if succeeds {
+    every minute: Minute { times_billed(result.entries, minute) <= 1 }
+  }
+
+  // A task has one entry for each day, which is rounded once.
+  claim if succeeds { has_no_repeats(result.entries) }
+  claim if succeeds {
+    every entry in result.entries { is_rounded_once(entry, practice.clients) }
+  }
+
+  // No client is billed beyond its daily cap.
+  claim if succeeds { keeps_caps(result.entries, practice.clients) }
+
   if timers.first_where(timer => not practice.clients.has(timer.task.client)) is some(stray) {
     fail UnknownClient { name: stray.task.client }
   }

@@ -23,6 +23,8 @@ pub data Piece { span: Span, date: Date, is_after_hours: Bool }
 
 // Returns the longest piece that the span begins with.
 fn first_piece(span: Span, local: Zone, office: OfficeHours) -> Piece {
+  claim result.span.start == span.start and result.span.stop <= span.stop
+
   date = date_at(local, span.start)
   clock = minute_of_day(local, span.start)
   is_working_day = office.days[date.weekday() - 1]
@@ -44,8 +46,18 @@ fn first_piece(span: Span, local: Zone, office: OfficeHours) -> Piece {
 
 // Cuts a span at midnight, where the office opens and closes, and where the clocks change.
 pub fn cut(span: Span, local: Zone, office: OfficeHours) -> List<Piece> {
+  claim every minute: Minute {
+    result.count(piece => piece.span.has(minute)) == if span.has(minute) { 1 } else { 0 }
+  }
+
   var pieces = List<Piece>(), start = span.start
   while start < span.stop {
+    invariant span.start <= start <= span.stop
+    invariant every minute: Minute {
+      pieces.count(piece => piece.span.has(minute))
+        == if span.start <= minute < start { 1 } else { 0 }
+    }
+
     piece = first_piece(Span { start, stop: span.stop }, local, office)
     start = piece.span.stop
     pieces.push(piece)

@@ -96,3 +96,13 @@ pub fn award(sessions: [Session]) -> List<Stretch> {
 
   stretches
 }
+
+pub proof fn no_minute_twice(stretches: [Stretch], minute: Int) {
+  require every i in 1..stretches.size { stretches[i - 1].span.stop <= stretches[i].span.start }
+  claim stretches.count(stretch => stretch.span.has(minute)) <= 1
+  claim if stretches.last() is some(last) and minute >= last.span.stop {
+    stretches.count(stretch => stretch.span.has(minute)) == 0
+  }
+
+  if stretches.size > 0 { no_minute_twice(stretches[..stretches.size - 1], minute) }
+}

@@ -10,16 +10,32 @@ import ./timers { Minute, Span, Task }
 pub data Loss { to: Task, reason: Reason }
 
 // What became of one task's timers on one day.
-pub data Tally {
-  date: Date,
-  task: Task,
-  began: Minute,           // The day's first minute in which its timer was running.
-  spans: List<Span> = [],  // The real minutes that it got, in order, with gaps between them.
-  worked: Minutes = Minutes {},
-  losses: Map<Loss, Size> = Map(),
+pub type Tally {
+  pub readonly date: Date,
+  pub readonly task: Task,
+  pub readonly began: Minute,           // The day's first minute in which its timer was running.
+  pub readonly spans: List<Span> = [],  // The real minutes that it got, in order.
+  pub readonly worked: Minutes = Minutes {},
+  pub readonly losses: Map<Loss, Size> = Map(),
+}
+  claim @worked.ordinary + @worked.after_hours + @worked.travel
+    == @spans.sum(span => span.stop - span.start)
+
+Tally is Equal
+
+pub spec fn Tally.times_counted(self, minute: Int) -> Int { @spans.count(span => span.has(minute)) }
+
+pub spec fn times_counted(tallies: [Tally], minute: Int) -> Int {
+  tallies.sum(each => each.times_counted(minute))
 }
 
 fn Tally.add(edit self, piece: Piece) {
+  claim @date == old @date and @task == old @task
+  claim every minute: Minute {
+    @times_counted(minute)
+      == (old self).times_counted(minute) + if piece.span.has(minute) { 1 } else { 0 }
+  }
+
   minutes = piece.span.minutes()
   if @task.activity == :travel {
     @worked.travel += minutes
@@ -52,11 +68,31 @@ fn losers(stretch: Stretch, sessions: [Session]) -> Map<Task, Reason> {
 
 type Tallies = Map<(Date, Task), Tally>
 
+spec fn times_in(tallies: Tallies, minute: Int) -> Int {
+  tallies.entry_list().sum(entry => entry.value.times_counted(minute))
+}
+
+spec fn is_filed(tallies: Tallies) -> Bool {
+  every key, each in tallies { key == (each.date, each.task) }
+}
+
 fn record(edit tallies: Tallies, piece: Piece, winner: Task, others: Map<Task, Reason>) {
+  claim if is_filed(old tallies) { is_filed(tallies) }
+  claim every minute: Minute {
+    times_in(tallies, minute)
+      == times_in(old tallies, minute) + if piece.span.has(minute) { 1 } else { 0 }
+  }
+
   date = piece.date
   began = piece.span.start
   tallies.get_or_insert_by((date, winner), () => Tally { date, task: winner, began }).add(piece)
   for task, reason in others {
+    invariant if is_filed(old tallies) { is_filed(tallies) }
+    invariant every minute: Minute {
+      times_in(tallies, minute)
+        == times_in(old tallies, minute) + if piece.span.has(minute) { 1 } else { 0 }
+    }
+
     edit tally = tallies.get_or_insert_by((date, task), () => Tally { date, task, began })
     tally.losses.get_or_insert(Loss { to: winner, reason }, 0) += piece.span.minutes()
   }
@@ -65,13 +101,43 @@ fn record(edit tallies: Tallies, piece: Piece, winner: Task, others: Map<Task, R
 // Returns the tallies in the order in which they began. The sessions have to be in order of their
 // starts, and their clients have to have terms.
 pub fn gather(sessions: [Session], local: Zone, clients: Map<Text, Terms>) -> List<Tally> {
+  // A minute is counted once if a session was running in it, and otherwise not at all.
+  claim every minute: Minute {
+    times_counted(result, minute) == if sessions.any(each => each.span.has(minute)) { 1 } else { 0 }
+  }
+
+  // A task's scraps from one day are all in one tally.
+  claim every j in 0..result.size {
+    every i in 0..j {
+      result[i].date != result[j].date or result[i].task != result[j].task
+    }
+  }
+
   var tallies = Tallies()
-  for stretch in overlaps.award(sessions) {
+  stretches = overlaps.award(sessions)
+  for done, stretch in stretches {
+    invariant is_filed(tallies)
+    invariant every minute: Minute {
+      times_in(tallies, minute) == stretches[..done].count(each => each.span.has(minute))
+    }
+
     winner = sessions[stretch.winner].task
     others = losers(stretch, sessions)
-    for piece in calendar.cut(stretch.span, local, clients[winner.client].office_hours) {
+    pieces = calendar.cut(stretch.span, local, clients[winner.client].office_hours)
+    for recorded, piece in pieces {
+      invariant is_filed(tallies)
+      invariant every minute: Minute {
+        times_in(tallies, minute)
+          == stretches[..done].count(each => each.span.has(minute))
+            + pieces[..recorded].count(each => each.span.has(minute))
+      }
+
       record(edit tallies, piece, winner, others)
     }
+  }
+
+  prove every minute: Minute { times_in(tallies, minute) <= 1 } by {
+    overlaps.no_minute_twice(stretches, minute)
   }
 
   tallies.values()
