@@ -37,9 +37,36 @@ fn is_vouched_for(session: Session, confirmed: [Run]) -> Bool {
   })
 }
 
+spec fn is_same(session: Session, run: Run) -> Bool {
+  session.task == run.task and session.span.start == run.start and run.stop == session.span.stop
+}
+
 // Divides the runs into those to bill and those to set aside, keeping their order. `confirmed` is
 // the runs that the confirmed timers make on their own, and `longest` is in minutes.
 pub fn sift(all: [Run], confirmed: [Run], local: Zone, longest: Size) -> Sifted {
+  // No run is dropped without a word, or billed as well as set aside.
+  claim result.sessions.size + result.set_aside.size == all.size
+  claim every run in all {
+    result.set_aside.any(item => item.run == run)
+      or result.sessions.any(session => is_same(session, run))
+  }
+
+  // Only a run that ended is billed, and a long one only if it's confirmed.
+  claim every session in result.sessions {
+    all.any(run => is_same(session, run))
+      and (session.span.stop - session.span.start <= longest or confirmed.any(run => {
+        run.task == session.task
+          and run.start <= session.span.start
+          and run.stop is some(stop)
+          and session.span.stop <= stop
+      }))
+  }
+
+  // A short run is never held back.
+  claim every item in result.set_aside {
+    if item.run.stop is some(stop) { stop - item.run.start > min(longest, 4 * 60) }
+  }
+
   var sessions = List<Session>(), set_aside = List<SetAside>()
   for run in all {
     stop = run.stop else {
