@@ -45,7 +45,8 @@ fn real_minute(local: Zone, date: Date, clock: MinuteOfDay, which: Occurrence?) 
     (:skipped(_, _), _) => fail refuse("The clocks went forward that night, and skipped {shown}.")
   }
 
-  minute_at(moment) else fail refuse(out_of_range)
+  // Some zones were once a fraction of a minute off UTC. Rounding up gives back the time as typed.
+  minute_at(moment + 59s) else fail refuse(out_of_range)
 }
 
 // Reads "9 am to 5 pm", "11 pm to 1 am on 2027-01-05" or "4 pm onward", in lower case.

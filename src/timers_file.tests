@@ -63,6 +63,10 @@ test "a timer has its real length when the clocks change" {
     == [timer(drafting, utc_minute("2027-11-07T06:45"), utc_minute("2027-11-07T07:15"))]
 }
 
+test "a time reads back as typed in a zone whose offset has seconds" {
+  expect words.time_at(chicago(), in_chicago("1850-01-04", "9 AM onward")[0].start) == "9 AM"
+}
+
 test "a time that didn't happen exactly once isn't guessed at" {
   expect in_chicago("2027-03-14", "2:30 AM onward") fails BadLine {
     advice: "The clocks went forward that night, and skipped 2:30 AM.",
