@@ -3,7 +3,7 @@ Acme is billed 1,500 dollars, for 6 hours.
 Baker is billed 340 dollars, for 1 hour and 15 minutes.
 
 You have 1 thing to check.
-A timer was set aside and is not billed. It is work for Baker on Lease, research. It ran from 8 PM on Monday, January 4, 2027, and was never stopped. Give it a stop time.
+A timer was set aside and is not billed. It is work for Baker on Lease, research. Counting any restarts, it ran from 8 PM on Monday, January 4, 2027, and was never stopped. Give it a stop time.
 
 Monday, January 4, 2027 has 4 entries.
 Entry 1. This is work for Acme on Merger, drafting the agreement. It comes to 1,200 dollars, for 4 hours. You spent 3 hours and 58 minutes, in 2 parts between 9 AM and 1:10 PM. It gave up 12 minutes to a call for Baker on Lease, the landlord's counsel. Rounding to increments of 6 minutes added 2 minutes.

@@ -58,7 +58,8 @@ test "CSV has the entries that bill something, and what to check is still said" 
       stdout: "date,client,matter,activity,description,billed minutes,after-hours minutes,fee\r\n"
         + "2027-01-04,Baker,Lease,work,\"reading, noting\",60,20,280.00\r\n",
       stderr: "A timer was set aside and is not billed. It is work for Baker on Lease, research. "
-        + "It ran from 8 PM on Monday, January 4, 2027, and was never stopped. Give it a stop time.\n",
+        + "Counting any restarts, "
+        + "it ran from 8 PM on Monday, January 4, 2027, and was never stopped. Give it a stop time.\n",
     }
   })
 }

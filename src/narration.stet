@@ -92,13 +92,13 @@ pub fn explain(entry: Entry, local: Zone) -> List<Text> {
 fn set_aside_warning(item: SetAside, local: Zone) -> Text {
   run = item.run
   opening = sentence("A timer was set aside and is not billed. It is {task_name(run.task)}")
-  start = words.time_and_date_at(local, run.start)
-  stop = run.stop
-    else return "{opening} It ran from {start}, and was never stopped. Give it a stop time."
+  began = "Counting any restarts, it ran from {words.time_and_date_at(local, run.start)}"
+  stop = run.stop else return "{opening} {began}, and was never stopped. Give it a stop time."
 
-  ran = "It ran from {start}, to {words.time_and_date_at(local, stop)}."
+  ran = "{began}, to {words.time_and_date_at(local, stop)}."
   how = if item.doubt == :overnight { "through the night" } else { "without a break" }
-  "{opening} {ran} That is {duration(stop - run.start)} {how}. Correct it, or mark it confirmed."
+  advice = "Correct it, or mark each of its parts confirmed."
+  "{opening} {ran} That is {duration(stop - run.start)} {how}. {advice}"
 }
 
 fn tie_warning(loser: Tally, winner: Task, minutes: Int) -> Text {

@@ -73,13 +73,15 @@ test "each timer that's set aside is announced, with the reason and what to do" 
   opening = "A timer was set aside and is not billed. It is work for Acme on Merger, drafting. "
   expect warnings_for([timer(drafting, at(9), at(18))]) == [
     opening
-      + "It ran from 9 AM on Monday, January 4, 2027, to 6 PM on Monday, January 4, 2027. "
-      + "That is 9 hours without a break. Correct it, or mark it confirmed.",
+      + "Counting any restarts, "
+      + "it ran from 9 AM on Monday, January 4, 2027, to 6 PM on Monday, January 4, 2027. "
+      + "That is 9 hours without a break. Correct it, or mark each of its parts confirmed.",
   ]
   expect warnings_for([timer(drafting, at(23), at(30))]) == [
     opening
-      + "It ran from 11 PM on Monday, January 4, 2027, to 6 AM on Tuesday, January 5, 2027. "
-      + "That is 7 hours through the night. Correct it, or mark it confirmed.",
+      + "Counting any restarts, "
+      + "it ran from 11 PM on Monday, January 4, 2027, to 6 AM on Tuesday, January 5, 2027. "
+      + "That is 7 hours through the night. Correct it, or mark each of its parts confirmed.",
   ]
 }
 
@@ -107,7 +109,7 @@ test "the totals come first, then what to check, and then each day" {
     Baker is billed 200 dollars, for 1 hour.
 
     You have 1 thing to check.
-    A timer was set aside and is not billed. It is work for Baker on Lease, research. It ran from noon on Tuesday, January 5, 2027, and was never stopped. Give it a stop time.
+    A timer was set aside and is not billed. It is work for Baker on Lease, research. Counting any restarts, it ran from noon on Tuesday, January 5, 2027, and was never stopped. Give it a stop time.
 
     Monday, January 4, 2027 has 2 entries.
     Entry 1. This is work for Acme on Merger, drafting. It comes to 300 dollars, for 1 hour. You spent 1 hour, from 9 AM to 10 AM.
