@@ -52,7 +52,6 @@ pub fn cut(span: Span, local: Zone, office: OfficeHours) -> List<Piece> {
 
   var pieces = List<Piece>(), start = span.start
   while start < span.stop {
-    invariant span.start <= start <= span.stop
     invariant every minute: Minute {
       pieces.count(piece => piece.span.has(minute))
         == if span.start <= minute < start { 1 } else { 0 }

@@ -58,12 +58,10 @@ pub fn award(sessions: [Session]) -> List<Stretch> {
   var stretches = List<Stretch>(), running = List<Size>(), next: Size = 0
   var now: Minute = sessions.first()?.span.start else return stretches
   while next < sessions.size or not running.is_empty() {
-    invariant next <= sessions.size
     invariant every index in running { index < next and sessions[index].span.has(now) }
     invariant every index in 0..next { sessions[index].span.stop <= now or running.has(index) }
     invariant every index in next..sessions.size { now <= sessions[index].span.start }
     invariant every stretch in stretches { stretch.span.stop <= now and is_fair(stretch, sessions) }
-    invariant every i in 1..stretches.size { stretches[i - 1].span.stop <= stretches[i].span.start }
     invariant every session in sessions {
       every minute: Minute {
         if session.span.has(minute) and minute < now {

@@ -155,13 +155,17 @@ pub proof fn restart_leaves_no_trace(
     before.filter(timer => timer.is_confirmed),
   )
 
+  // The first half's stop cancels the second half's start.
   prove every at: Mark { net(before, at) == net(after, at) } by {
     permutation_sum(before + [first, second], after + [whole], timer => effect(timer, at))
   }
 
-  same_net_same_runs(after, before)
+  same_net_same_runs(after, before)  // The runs depend on nothing else.
+
   spec confirmed_before = before.filter(timer => timer.is_confirmed)
   spec confirmed_after = after.filter(timer => timer.is_confirmed)
+
+  // Both halves are confirmed or neither is, so they cancel here too.
   prove every at: Mark { net(confirmed_before, at) == net(confirmed_after, at) } by {
     net_of_confirmed(before, at)
     net_of_confirmed(after, at)
