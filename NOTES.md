@@ -8,6 +8,10 @@
 - **Is a daily cap in hours or in money?** We took hours, for each client across all its matters.
 - **What if a desk timer is left on during a trip?** The spec says that work replaces travel, so it
   does, whichever timer began first. The trip's entry says which work replaced it.
+- **When does a timer seem to have been left running?** We chose 8 hours, which can be changed, and
+  the 4 AM rule, which can't. A restart mustn't raise the bill, so an honest morning that's followed
+  without a gap by a forgotten timer for the same task is set aside with it.
+- **Do holidays count as after hours?** For now they're ordinary days.
 
 ## Rules that must always hold
 1. No real minute is billed to two clients, or twice to one.
@@ -17,4 +21,29 @@
 5. A day's scraps of one task are rounded once, by less than one increment.
 6. No client is billed beyond its daily cap.
 7. A timer that seems to have been left running bills nothing, takes nothing from other timers, and
-   is always announced.
+   is always announced. She can confirm a long one, to have it billed.
+
+## Other rules
+- A task is a client, a matter, an activity and a description. The timers file matches names without
+  regard to capitals, and keeps the first spelling. The library compares them exactly.
+- Of timers that began in the same minute, the one that stopped first wins, and then a call beats desk
+  work. Any tie that's left goes by alphabetical order, and is announced.
+- Work for the client that she's traveling for also replaces the travel.
+- Where timers for one task overlap, each stop ends the latest start. So their shared minutes are a
+  timer of their own, which is billed even if the longer one around it is set aside.
+- A timer that starts and stops in the same minute bills nothing, and isn't mentioned.
+- Work that crosses local midnight makes an entry for each day, and each is rounded.
+- A task that other timers wholly replaced is still explained, but has no row in the CSV.
+- Travel is billed at its own percentage at any hour, and counts toward the cap.
+- Time at 0 percent is left out before rounding, and uses none of the cap.
+- Minutes that rounding adds are at the ordinary rate, unless the whole entry is after hours or travel.
+  Rounding down and the cap remove after-hours minutes before ordinary ones.
+- The cap is used up by work and calls in the order in which they began, and then by travel. It leaves
+  only whole increments, so a cap of 100 minutes with increments of 15 allows 90.
+- Rounding to the nearest increment goes up from halfway. Each entry's fee is rounded to the nearest
+  cent, and half a cent goes up. Money is always spoken as dollars.
+- A time is refused if it might be misread: "2:00" with no AM or PM, "10:00 to 11 PM", a stop before
+  its start, or one that the clocks skipped or showed twice. A stop at midnight ends that day.
+- The first mistake in a file stops the command, and nothing is billed.
+- So that fees can't overflow, a rate can be up to a million dollars an hour, a percentage up to
+  10,000 and an increment up to a day. Years run from 1 to 9998.
