@@ -1,5 +1,6 @@
-import ./samples { at, drafting, research, timer }
+import ./samples { at, chicago, drafting, research, timer }
 import ./tally { Loss }
+import ./terms { Minutes, OfficeHours, weekdays }
 import ./timers { Span }
 
 const riding = Task { ..drafting, activity: :travel, description: "train" }
@@ -93,6 +94,44 @@ test "a tie goes to the first name, whatever its capitals" {
   tied =
     ["Zoning", "appeal"].map(name => timer(Task { ..drafting, description: name }, at(9), at(10)))
   expect summary(tied) == ["appeal 60 60", "Zoning 0 0"]
+}
+
+test "a tie goes by client, then by matter, and then by description" {
+  (winner, loser) = each(
+    (Task { ..drafting, matter: "Zoning", description: "zipping" }, research),
+    (reading, drafting),
+    (drafting, Task { ..drafting, description: "editing" }),
+  )
+  entries = bill(practice(), [loser, winner].map(task => timer(task, at(9), at(10)))).entries
+  expect entries.map(entry => (entry.tally.task, Int(entry.charge.worked.total())))
+    == [(winner, 60), (loser, 0)]
+}
+
+test "a minute is after hours by the office hours of the client that gets it" {
+  early = OfficeHours { opens: 6 * 60, closes: 10 * 60, days: weekdays }
+  result = bill(practice(Terms { rate: 300, office_hours: early }), [
+    timer(drafting, at(7), at(12)),
+    timer(research, at(8, 45), at(11)),
+  ])
+  expect result.entries.map(entry => entry.charge.worked)
+    == [Minutes { ordinary: 105, after_hours: 60 }, Minutes { ordinary: 120, after_hours: 15 }]
+}
+
+fn doubts(of: Practice, start: Minute, stop: Minute) -> List<forgotten.Doubt> {
+  bill(of, [timer(drafting, start, stop)]).set_aside.map(item => item.doubt)
+}
+
+test "the longest timer is the practice's own, whether it's shorter or longer than usual" {
+  longest: Size = each(2 * 60, 12 * 60)
+  own = Practice { ..practice(), longest_timer: longest }
+  expect doubts(own, at(9), at(9, longest)) == []
+  expect doubts(own, at(9), at(9, longest + 1)) == [:too_long]
+}
+
+test "the night is in the practice's own zone" {
+  own = Practice { ..practice(), zone: chicago() }
+  expect doubts(own, at(23), at(30)) == []
+  expect doubts(own, at(9), at(14)) == [:overnight]
 }
 
 test "a client with no terms is refused" {
