@@ -31,9 +31,8 @@ pub spec fn times_billed(entries: [Entry], minute: Int) -> Int {
 
 pub spec fn minutes_billed(entries: [Entry], date: Date, client: Str) -> Int {
   entries.sum(entry => {
-    billed = entry.charge.billed
     is_counted = entry.tally.date == date and entry.tally.task.client == client
-    if is_counted { billed.ordinary + billed.after_hours + billed.travel } else { 0 }
+    if is_counted { entry.charge.billed.exact_total() } else { 0 }
   })
 }
 
@@ -47,10 +46,26 @@ pub spec fn keeps_caps(entries: [Entry], clients: Map<Text, Terms>) -> Bool {
 
 // The entry bills less than one increment more than the real minutes in its spans.
 pub spec fn is_rounded_once(entry: Entry, clients: Map<Text, Terms>) -> Bool {
-  billed = entry.charge.billed
   clients.get(entry.tally.task.client) is some(agreed)
-    and billed.ordinary + billed.after_hours + billed.travel
+    and entry.charge.billed.exact_total()
       < entry.tally.spans.sum(span => span.stop - span.start) + agreed.increment
+}
+
+// The entry's own minutes are rounded and priced by its own client's terms.
+pub spec fn follows_terms(entry: Entry, clients: Map<Text, Terms>) -> Bool {
+  clients.get(entry.tally.task.client) is some(agreed)
+    and entry.terms == agreed
+    and entry.charge.worked == entry.tally.worked
+    and entry.charge.is_rounded_by(agreed)
+    and entry.charge.is_split_by(agreed)
+    and entry.charge.is_priced_by(agreed)
+}
+
+// The entry bills all its rounded minutes, unless its client's day has no room for an increment.
+pub spec fn is_cut_only_by_cap(entry: Entry, entries: [Entry]) -> Bool {
+  days_total = minutes_billed(entries, entry.tally.date, entry.tally.task.client)
+  entry.charge.billed.exact_total() == entry.charge.rounded
+    or (entry.terms.daily_cap is some(cap) and days_total + entry.terms.increment > cap)
 }
 
 pub spec fn has_no_repeats(entries: [Entry]) -> Bool {
@@ -77,6 +92,9 @@ fn charge_in_order(tallies: [Tally], clients: Map<Text, Terms>) -> List<Entry> {
 
   claim keeps_caps(result, clients)
   claim every entry in result { is_rounded_once(entry, clients) }
+  claim every entry in result {
+    follows_terms(entry, clients) and is_cut_only_by_cap(entry, result)
+  }
 
   var entries = List<Entry>(), used = Map<(Date, Text), Size>()
   for done, each in tallies {
@@ -92,6 +110,8 @@ fn charge_in_order(tallies: [Tally], clients: Map<Text, Terms>) -> List<Entry> {
 
     invariant keeps_caps(entries, clients)
     invariant every entry in entries { is_rounded_once(entry, clients) }
+    invariant every entry in entries { follows_terms(entry, clients) }
+    invariant every entry in entries { is_cut_only_by_cap(entry, entries) }
 
     day = (each.date, each.task.client)
     already = used.get(day) else 0
@@ -109,6 +129,8 @@ fn bill_runs(practice: Practice, all: [Run], confirmed: [Run]) -> Bill {
   claim keeps_caps(result.entries, practice.clients)
   claim has_no_repeats(result.entries)
   claim every entry in result.entries { is_rounded_once(entry, practice.clients) }
+  claim every entry in result.entries { follows_terms(entry, practice.clients) }
+  claim every entry in result.entries { is_cut_only_by_cap(entry, result.entries) }
 
   ordered = all.sorted_by(run => (run.start, alphabetical(run.task)))
   sifted = forgotten.sift(ordered, confirmed, practice.zone, practice.longest_timer)
@@ -138,6 +160,13 @@ pub fn bill(practice: Practice, timers: [Timer]) -> Bill {
 
   // No client is billed beyond its daily cap.
   claim if succeeds { keeps_caps(result.entries, practice.clients) }
+
+  // Each fee is what the client's terms make of the minutes, and only a full cap holds any back.
+  claim if succeeds {
+    every entry in result.entries {
+      follows_terms(entry, practice.clients) and is_cut_only_by_cap(entry, result.entries)
+    }
+  }
 
   if timers.first_where(timer => not practice.clients.has(timer.task.client)) is some(stray) {
     fail UnknownClient { name: stray.task.client }

@@ -35,6 +35,9 @@ pub data Minutes { ordinary: Size = 0, after_hours: Size = 0, travel: Size = 0 }
 
 pub fn Minutes.total(self) -> Size { @ordinary + @after_hours + @travel }
 
+// The total for claims, which can't overflow.
+pub spec fn Minutes.exact_total(self) -> Int { @ordinary + @after_hours + @travel }
+
 // Returns these minutes with the total changed. Added minutes are only after hours if all the
 // others are, and after-hours minutes are the first to be removed.
 fn Minutes.resized(self, total: Size) -> Minutes {
@@ -80,6 +83,46 @@ pub data Charge {
   fee: Dollars,
 }
 
+// Unpaid time is left out. Then rounding gives whole increments, and moves by less than one, in the
+// client's direction. Whatever the cap leaves of those is whole increments too.
+pub spec fn Charge.is_rounded_by(self, agreed: Terms) -> Bool {
+  added = @rounded - @payable
+  total = @billed.exact_total()
+  is_near = match agreed.rounding {
+    :up => 0 <= added < agreed.increment
+    :nearest => -agreed.increment < 2 * added <= agreed.increment
+    :down => -agreed.increment < added <= 0
+  }
+
+  paid_for = @worked.ordinary
+    + (if agreed.after_hours_percent > 0 { @worked.after_hours } else { 0 })
+    + (if agreed.travel_percent > 0 { @worked.travel } else { 0 })
+  @payable == paid_for
+    and is_near
+    and @rounded % agreed.increment == 0
+    and total <= @rounded
+    and total % agreed.increment == 0
+}
+
+// Travel is billed as travel, and work that's wholly after hours as that. Other work has ordinary
+// minutes billed first, and never more after-hours minutes than were worked.
+pub spec fn Charge.is_split_by(self, agreed: Terms) -> Bool {
+  if @worked.travel > 0 { return @billed.ordinary == 0 and @billed.after_hours == 0 }
+  if @worked.ordinary == 0 { return @billed.ordinary == 0 and @billed.travel == 0 }
+  late = if agreed.after_hours_percent > 0 { @worked.after_hours } else { 0 }
+  beyond_ordinary = max(@billed.ordinary + @billed.after_hours - @worked.ordinary, 0)
+  @billed.travel == 0 and @billed.after_hours == min(late, beyond_ordinary)
+}
+
+// The fee is each billed minute at its percentage of the hourly rate, to the nearest cent.
+pub spec fn Charge.is_priced_by(self, agreed: Terms) -> Bool {
+  parts_in_cent = 60 * 100  // That's minutes in an hour, times percent in a whole.
+  exact = agreed.rate.units * 100 * @billed.ordinary
+    + agreed.rate.units * agreed.after_hours_percent * @billed.after_hours
+    + agreed.rate.units * agreed.travel_percent * @billed.travel
+  -parts_in_cent < 2 * (@fee.units * parts_in_cent - exact) <= parts_in_cent
+}
+
 // Charges for a day's minutes on one task, which are either all travel or all not. `already` is how
 // many minutes the client has been billed that day. Only whole increments are billed, even at the
 // cap.
@@ -88,28 +131,15 @@ pub fn Terms.charge(self, worked: Minutes, already: Size) -> Charge {
   require already <= (@daily_cap else already)
 
   claim result.worked == worked
-  claim result.payable
-    == worked.ordinary
-      + (if @after_hours_percent > 0 { worked.after_hours } else { 0 })
-      + (if @travel_percent > 0 { worked.travel } else { 0 })
-
-  // Rounding gives whole increments, and moves by less than one, in the client's direction.
-  spec added = result.rounded - result.payable
-  claim result.rounded % @increment == 0
-  claim match @rounding {
-    :up => 0 <= added < @increment
-    :nearest => -@increment < 2 * added <= @increment
-    :down => -@increment < added <= 0
-  }
+  claim result.is_rounded_by(self) and result.is_split_by(self) and result.is_priced_by(self)
 
   // The cap is kept, and only removes an increment that wouldn't fit.
-  spec total = result.billed.total()
-  claim total <= result.rounded and total % @increment == 0
+  spec total = result.billed.exact_total()
   claim if @daily_cap is some(cap) { already + total <= cap }
   claim total == result.rounded or (@daily_cap is some(cap) and already + total + @increment > cap)
 
   // Nobody pays for a task that took no time, or an after-hours rate for work in office hours.
-  claim if worked.total() == 0 { result.fee == 0 }
+  claim if worked.exact_total() == 0 { result.fee == 0 }
   claim if worked.ordinary > 0 or worked.after_hours == 0 {
     result.billed.after_hours <= worked.after_hours
   }
