@@ -4,13 +4,34 @@ import zone { Zone }
 import ./terms { MinuteOfDay, OfficeHours, minutes_in_day }
 import ./timers { Minute, Span, moment_of }
 
+// For claims, this is what the clock shows as a minute begins, in seconds from the start of 1970.
+// It asks the zone afresh, and shares nothing with the code below.
+pub spec fn clock_seconds(local: Zone, minute: Minute) -> Int {
+  minute * 60 + local.offset_at(Moment.from_ms(minute * 60_000)).seconds
+}
+
+pub spec fn falls_on(local: Zone, minute: Minute, date: Date) -> Bool {
+  clock_seconds(local, minute).floor_div(86_400) == time.epoch_day(date)
+}
+
+pub spec fn is_after_hours(local: Zone, minute: Minute, office: OfficeHours) -> Bool {
+  seconds = clock_seconds(local, minute)
+  weekday = (seconds.floor_div(86_400) + 3).floor_mod(7)  // 1970 began on a Thursday.
+  not (office.days[weekday] and office.opens * 60 <= seconds.floor_mod(86_400) < office.closes * 60)
+}
+
 // What the clock shows, in minutes from the start of 1970. Unlike a Minute, this jumps when the
 // clocks change.
 pub fn wall_minute(local: Zone, minute: Minute) -> Int {
+  claim result == clock_seconds(local, minute).floor_div(60)
+
   minute + local.offset_at(moment_of(minute)).seconds.floor_div(60)
 }
 
 pub fn date_at(local: Zone, minute: Minute) -> Date {
+  claim falls_on(local, minute, result)
+
+  proof time.date_round_trip_from_day(clock_seconds(local, minute).floor_div(86_400))
   Date.from_day_number(wall_minute(local, minute).floor_div(minutes_in_day))
 }
 
@@ -21,14 +42,24 @@ pub fn minute_of_day(local: Zone, minute: Minute) -> MinuteOfDay {
 // A span that lies on one date, and is wholly inside or outside office hours.
 pub data Piece { span: Span, date: Date, is_after_hours: Bool }
 
+// What the piece says is true of each of its minutes.
+pub spec fn Piece.agrees_with(self, local: Zone, office: OfficeHours) -> Bool {
+  every minute: Minute {
+    if @span.has(minute) {
+      falls_on(local, minute, @date) and is_after_hours(local, minute, office) == @is_after_hours
+    }
+  }
+}
+
 // Returns the longest piece that the span begins with.
 fn first_piece(span: Span, local: Zone, office: OfficeHours) -> Piece {
   claim result.span.start == span.start and result.span.stop <= span.stop
+  claim result.agrees_with(local, office)
 
   date = date_at(local, span.start)
   clock = minute_of_day(local, span.start)
   is_working_day = office.days[date.weekday() - 1]
-  (is_after_hours, until) = if not is_working_day or clock >= office.closes {
+  (is_closed, until) = if not is_working_day or clock >= office.closes {
     (true, minutes_in_day)
   } else if clock < office.opens {
     (true, Int(office.opens))
@@ -41,7 +72,7 @@ fn first_piece(span: Span, local: Zone, office: OfficeHours) -> Piece {
     stop = min(stop, change.ms().ceil_div(60_000))
   }
 
-  Piece { span: Span { start: span.start, stop }, date, is_after_hours }
+  Piece { span: Span { start: span.start, stop }, date, is_after_hours: is_closed }
 }
 
 // Cuts a span at midnight, where the office opens and closes, and where the clocks change.
@@ -50,12 +81,16 @@ pub fn cut(span: Span, local: Zone, office: OfficeHours) -> List<Piece> {
     result.count(piece => piece.span.has(minute)) == if span.has(minute) { 1 } else { 0 }
   }
 
+  claim every piece in result { piece.agrees_with(local, office) }
+
   var pieces = List<Piece>(), start = span.start
   while start < span.stop {
     invariant every minute: Minute {
       pieces.count(piece => piece.span.has(minute))
         == if span.start <= minute < start { 1 } else { 0 }
     }
+
+    invariant every piece in pieces { piece.agrees_with(local, office) }
 
     piece = first_piece(Span { start, stop: span.stop }, local, office)
     start = piece.span.stop
