@@ -131,6 +131,9 @@ fn bill_runs(practice: Practice, all: [Run], confirmed: [Run]) -> Bill {
   claim every entry in result.entries { is_rounded_once(entry, practice.clients) }
   claim every entry in result.entries { follows_terms(entry, practice.clients) }
   claim every entry in result.entries { is_cut_only_by_cap(entry, result.entries) }
+  claim every entry in result.entries {
+    entry.tally.follows_calendar(practice.zone, practice.clients)
+  }
 
   ordered = all.sorted_by(run => (run.start, alphabetical(run.task)))
   sifted = forgotten.sift(ordered, confirmed, practice.zone, practice.longest_timer)
@@ -150,6 +153,13 @@ pub fn bill(practice: Practice, timers: [Timer]) -> Bill {
   // No real minute is billed twice, whether to two clients or to one.
   claim if succeeds {
     every minute: Minute { times_billed(result.entries, minute) <= 1 }
+  }
+
+  // An entry's minutes fell on its date, and are after hours just when its client's terms say so.
+  claim if succeeds {
+    every entry in result.entries {
+      entry.tally.follows_calendar(practice.zone, practice.clients)
+    }
   }
 
   // A task has one entry for each day, which is rounded once.

@@ -20,6 +20,19 @@ pub spec fn is_after_hours(local: Zone, minute: Minute, office: OfficeHours) -> 
   not (office.days[weekday] and office.opens * 60 <= seconds.floor_mod(86_400) < office.closes * 60)
 }
 
+// How many of the minutes from `start` up to `stop` are after hours.
+pub spec fn count_after_hours(
+  local: Zone,
+  start: Minute,
+  stop: Minute,
+  office: OfficeHours,
+) -> Int {
+  decreases stop - start
+
+  if stop <= start { return 0 }
+  count_after_hours(local, start, stop - 1, office) + Int(is_after_hours(local, stop - 1, office))
+}
+
 // What the clock shows, in minutes from the start of 1970. Unlike a Minute, this jumps when the
 // clocks change.
 pub fn wall_minute(local: Zone, minute: Minute) -> Int {
@@ -48,6 +61,20 @@ pub spec fn Piece.agrees_with(self, local: Zone, office: OfficeHours) -> Bool {
     if @span.has(minute) {
       falls_on(local, minute, @date) and is_after_hours(local, minute, office) == @is_after_hours
     }
+  }
+}
+
+// A span that's extended by a piece gains all of its minutes as after hours, or none of them.
+pub proof fn count_piece(local: Zone, start: Minute, piece: Piece, office: OfficeHours) {
+  require piece.agrees_with(local, office) and start <= piece.span.start
+  claim count_after_hours(local, start, piece.span.stop, office)
+    == count_after_hours(local, start, piece.span.start, office)
+      + if piece.is_after_hours { piece.span.stop - piece.span.start } else { 0 }
+  decreases piece.span.stop - piece.span.start
+
+  if piece.span.stop - piece.span.start > 1 {
+    shorter = Span { start: piece.span.start, stop: piece.span.stop - 1 }
+    count_piece(local, start, Piece { ..piece, span: shorter }, office)
   }
 }
 

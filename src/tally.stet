@@ -3,7 +3,7 @@ import time { Date }
 import zone { Zone }
 import ./calendar { Piece }
 import ./overlaps { Reason, Session, Stretch }
-import ./terms { Minutes, Terms }
+import ./terms { Minutes, OfficeHours, Terms }
 import ./timers { Minute, Span, Task }
 
 // Minutes in which a task's timer was running, but which went to another task.
@@ -29,11 +29,58 @@ pub spec fn times_counted(tallies: [Tally], minute: Int) -> Int {
   tallies.sum(each => each.times_counted(minute))
 }
 
+pub spec fn Tally.has(self, minute: Int) -> Bool { @spans.any(span => span.has(minute)) }
+
+// Each minute fell on the tally's date. A trip's minutes all count as travel, and the others count
+// as after hours just when the office was closed.
+pub spec fn Tally.agrees_with(self, local: Zone, office: OfficeHours) -> Bool {
+  is_dated = every minute: Minute {
+    if @has(minute) { calendar.falls_on(local, minute, @date) }
+  }
+
+  late = @spans.sum(span => calendar.count_after_hours(local, span.start, span.stop, office))
+  is_dated
+    and if @task.activity == :travel {
+      @worked.ordinary == 0 and @worked.after_hours == 0
+    } else {
+      @worked.travel == 0 and @worked.after_hours == late
+    }
+}
+
+// The office hours are those of the tally's own client.
+pub spec fn Tally.follows_calendar(self, local: Zone, clients: Map<Text, Terms>) -> Bool {
+  if clients.get(@task.client) is some(agreed) { @agrees_with(local, agreed.office_hours) }
+}
+
 fn Tally.add(edit self, piece: Piece) {
   claim @date == old @date and @task == old @task
   claim every minute: Minute {
     @times_counted(minute)
       == (old self).times_counted(minute) + if piece.span.has(minute) { 1 } else { 0 }
+  }
+
+  claim every local: Zone {
+    every office: OfficeHours {
+      if (old self).agrees_with(local, office)
+          and piece.agrees_with(local, office)
+          and piece.date == @date {
+        @agrees_with(local, office)
+      }
+    }
+  }
+
+  prove every local: Zone {
+    every office: OfficeHours {
+      every start: Minute {
+        if piece.agrees_with(local, office) and start <= piece.span.start {
+          calendar.count_after_hours(local, start, piece.span.stop, office)
+            == calendar.count_after_hours(local, start, piece.span.start, office)
+              + if piece.is_after_hours { piece.span.stop - piece.span.start } else { 0 }
+        }
+      }
+    }
+  } by {
+    calendar.count_piece(local, start, piece, office)
   }
 
   minutes = piece.span.minutes()
@@ -76,26 +123,60 @@ spec fn is_filed(tallies: Tallies) -> Bool {
   every key, each in tallies { key == (each.date, each.task) }
 }
 
-fn record(edit tallies: Tallies, piece: Piece, winner: Task, others: Map<Task, Reason>) {
+spec fn all_follow_calendar(tallies: Tallies, local: Zone, clients: Map<Text, Terms>) -> Bool {
+  every _, each in tallies { each.follows_calendar(local, clients) }
+}
+
+// The only tallies that are new have no minutes, and the others have the minutes that they had.
+spec fn has_same_minutes(tallies: Tallies, before: Tallies) -> Bool {
+  every key, each in tallies {
+    if before.get(key) is some(earlier) {
+      each.spans == earlier.spans and each.worked == earlier.worked
+    } else {
+      each.spans.is_empty()
+    }
+  }
+}
+
+fn record_losses(edit tallies: Tallies, piece: Piece, winner: Task, others: Map<Task, Reason>) {
+  claim if is_filed(old tallies) { is_filed(tallies) }
+  claim every minute: Minute { times_in(tallies, minute) == times_in(old tallies, minute) }
+  claim has_same_minutes(tallies, old tallies)
+
+  date = piece.date
+  began = piece.span.start
+  for task, reason in others {
+    invariant if is_filed(old tallies) { is_filed(tallies) }
+    invariant every minute: Minute { times_in(tallies, minute) == times_in(old tallies, minute) }
+    invariant has_same_minutes(tallies, old tallies)
+    invariant every key, _ in old tallies { tallies.has(key) }
+
+    edit tally = tallies.get_or_insert_by((date, task), () => Tally { date, task, began })
+    tally.losses.get_or_insert(Loss { to: winner, reason }, 0) += piece.span.minutes()
+  }
+}
+
+fn record_win(edit tallies: Tallies, piece: Piece, winner: Task) {
   claim if is_filed(old tallies) { is_filed(tallies) }
   claim every minute: Minute {
     times_in(tallies, minute)
       == times_in(old tallies, minute) + if piece.span.has(minute) { 1 } else { 0 }
   }
 
+  claim every local: Zone {
+    every clients: Map<Text, Terms> {
+      if is_filed(old tallies)
+          and all_follow_calendar(old tallies, local, clients)
+          and clients.get(winner.client) is some(agreed)
+          and piece.agrees_with(local, agreed.office_hours) {
+        all_follow_calendar(tallies, local, clients)
+      }
+    }
+  }
+
   date = piece.date
   began = piece.span.start
   tallies.get_or_insert_by((date, winner), () => Tally { date, task: winner, began }).add(piece)
-  for task, reason in others {
-    invariant if is_filed(old tallies) { is_filed(tallies) }
-    invariant every minute: Minute {
-      times_in(tallies, minute)
-        == times_in(old tallies, minute) + if piece.span.has(minute) { 1 } else { 0 }
-    }
-
-    edit tally = tallies.get_or_insert_by((date, task), () => Tally { date, task, began })
-    tally.losses.get_or_insert(Loss { to: winner, reason }, 0) += piece.span.minutes()
-  }
 }
 
 // Returns the tallies in the order in which they began. The sessions have to be in order of their
@@ -113,10 +194,14 @@ pub fn gather(sessions: [Session], local: Zone, clients: Map<Text, Terms>) -> Li
     }
   }
 
+  // Its minutes fell on its date, and are after hours by its own client's office hours.
+  claim every each in result { each.follows_calendar(local, clients) }
+
   var tallies = Tallies()
   stretches = overlaps.award(sessions)
   for done, stretch in stretches {
     invariant is_filed(tallies)
+    invariant all_follow_calendar(tallies, local, clients)
     invariant every minute: Minute {
       times_in(tallies, minute) == stretches[..done].count(each => each.span.has(minute))
     }
@@ -126,13 +211,15 @@ pub fn gather(sessions: [Session], local: Zone, clients: Map<Text, Terms>) -> Li
     pieces = calendar.cut(stretch.span, local, clients[winner.client].office_hours)
     for recorded, piece in pieces {
       invariant is_filed(tallies)
+      invariant all_follow_calendar(tallies, local, clients)
       invariant every minute: Minute {
         times_in(tallies, minute)
           == stretches[..done].count(each => each.span.has(minute))
             + pieces[..recorded].count(each => each.span.has(minute))
       }
 
-      record(edit tallies, piece, winner, others)
+      record_win(edit tallies, piece, winner)
+      record_losses(edit tallies, piece, winner, others)
     }
   }
 
