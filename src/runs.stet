@@ -7,8 +7,22 @@ import ./timers { Activity, Minute, Task, Timer }
 // An unbroken stretch on one task. `stop` is none if it never ended.
 pub data Run { task: Task, start: Minute, stop: Minute? } where start < (stop else start + 1)
 
+pub spec fn Run.has(self, minute: Int) -> Bool {
+  @start <= minute and if @stop is some(stop) { minute < stop }
+}
+
+pub spec fn runs_going(runs: [Run], task: Task, minute: Int) -> Int {
+  runs.count(run => run.task == task and run.has(minute))
+}
+
+pub spec fn timers_going(timers: [Timer], task: Task, minute: Int) -> Int {
+  timers.count(timer => timer.task == task and timer.has(minute))
+}
+
+type ActivityIndex = Int where 0 <= it < Activity.all.size
+
 // A task at a minute, in a form that can be sorted.
-data Mark { client: Text, matter: Text, activity: Int, description: Text, minute: Minute }
+data Mark { client: Text, matter: Text, activity: ActivityIndex, description: Text, minute: Minute }
 Mark is Ordered
 
 fn mark(task: Task, minute: Minute) -> Mark {
@@ -17,6 +31,8 @@ fn mark(task: Task, minute: Minute) -> Mark {
 }
 
 fn Mark.task(self) -> Task {
+  claim self == mark(result, @minute)
+
   Task {
     client: @client,
     matter: @matter,
@@ -35,12 +51,35 @@ spec fn effect(timer: Timer, at: Mark) -> Int {
 
 spec fn net(timers: [Timer], at: Mark) -> Int { timers.sum(timer => effect(timer, at)) }
 
+// What the timers that started at a mark add to those of `task` that are going in `minute`.
+spec fn share(at: Mark, started: Int, task: Task, minute: Int) -> Int {
+  if at == mark(task, at.minute) and at.minute <= minute { started } else { 0 }
+}
+
+spec fn going_by_counts(counts: Map<Mark, Int>, task: Task, minute: Int) -> Int {
+  counts.entry_list().sum(count => share(count.key, count.value, task, minute))
+}
+
+spec fn going_by_changes(all: [Change], task: Task, minute: Int) -> Int {
+  all.sum(change => share(change.mark, change.started, task, minute))
+}
+
 fn count_starts(timers: [Timer]) -> Map<Mark, Int> {
   claim every at: Mark { (result.get(at) else 0) == net(timers, at) }
+  claim every task: Task {
+    every minute: Minute {
+      going_by_counts(result, task, minute) == timers_going(timers, task, minute)
+    }
+  }
 
   var started = Map<Mark, Int>()
   for done, timer in timers {
     invariant every at: Mark { (started.get(at) else 0) == net(timers[..done], at) }
+    invariant every task: Task {
+      every minute: Minute {
+        going_by_counts(started, task, minute) == timers_going(timers[..done], task, minute)
+      }
+    }
 
     started.get_or_insert(mark(timer.task, timer.start), 0) += 1
     if timer.stop is some(stop) { started.get_or_insert(mark(timer.task, stop), 0) -= 1 }
@@ -58,6 +97,12 @@ fn changes(timers: [Timer]) -> List<Change> {
 
   claim every change: Change {
     if change.started == net(timers, change.mark) and change.started != 0 { result.has(change) }
+  }
+
+  claim every task: Task {
+    every minute: Minute {
+      going_by_changes(result, task, minute) == timers_going(timers, task, minute)
+    }
   }
 
   counts = count_starts(timers).entry_list()
@@ -78,6 +123,13 @@ fn changes(timers: [Timer]) -> List<Change> {
       seen.value == 0 or result.has(Change { mark: seen.key, started: seen.value })
     }
 
+    invariant every task: Task {
+      every minute: Minute {
+        going_by_changes(result, task, minute)
+          == counts[..done].sum(seen => share(seen.key, seen.value, task, minute))
+      }
+    }
+
     if count.value != 0 {
       result.push(Change { mark: count.key, started: count.value })
     }
@@ -87,29 +139,137 @@ fn changes(timers: [Timer]) -> List<Change> {
   result
 }
 
+spec fn starts_at(all: [Change], task: Task, minute: Minute) -> Bool {
+  all.any(change => change.mark == mark(task, minute) and change.started > 0)
+}
+
+spec fn has_ends_in(run: Run, all: [Change]) -> Bool {
+  starts_at(all, run.task, run.start)
+    and if run.stop is some(stop) {
+      all.any(change => change.mark == mark(run.task, stop) and change.started < 0)
+    }
+}
+
+// Counts a start that has no stop yet as a run that goes on for ever.
+spec fn going_so_far(runs: [Run], starts: [Minute], minute: Int) -> Int {
+  runs.count(run => run.has(minute)) + starts.count(start => start <= minute)
+}
+
 // Each stop ends its task's latest start. So a short timer stays a run of its own, even inside a
 // forgotten one for the same task.
+fn pair_up_task(task: Task, own: [Change]) -> List<Run> {
+  proved require every change in own { change.mark == mark(task, change.mark.minute) }
+  claim every minute: Minute {
+    result.count(run => run.has(minute)) == going_by_changes(own, task, minute)
+  }
+
+  claim every run in result { run.task == task and has_ends_in(run, own) }
+
+  var runs = List<Run>(), starts = List<Minute>()
+  for done, change in own {
+    invariant every minute: Minute {
+      going_so_far(runs, starts, minute) == going_by_changes(own[..done], task, minute)
+    }
+
+    invariant every run in runs { run.task == task and has_ends_in(run, own) }
+    invariant every start in starts { starts_at(own, task, start) }
+
+    for pushed in 0..change.started {
+      invariant every minute: Minute {
+        going_so_far(runs, starts, minute)
+          == going_by_changes(own[..done], task, minute) + share(change.mark, pushed, task, minute)
+      }
+
+      invariant every start in starts { starts_at(own, task, start) }
+
+      starts.push(change.mark.minute)
+    }
+
+    for popped in 0..-change.started {
+      invariant every minute: Minute {
+        going_so_far(runs, starts, minute)
+          == going_by_changes(own[..done], task, minute)
+            + share(change.mark, max(change.started, 0) - popped, task, minute)
+      }
+
+      invariant every run in runs { run.task == task and has_ends_in(run, own) }
+      invariant every start in starts { starts_at(own, task, start) }
+
+      start = starts.pop() else panic("a timer starts before it stops")
+      runs.push(Run { task, start, stop: change.mark.minute })
+    }
+  }
+
+  for done, start in starts {
+    invariant every minute: Minute {
+      going_so_far(runs, starts[done..], minute) == going_by_changes(own, task, minute)
+    }
+
+    invariant every run in runs { run.task == task and has_ends_in(run, own) }
+
+    runs.push(Run { task, start, stop: none })
+  }
+
+  runs
+}
+
 fn pair_up(all: [Change]) -> List<Run> {
+  claim every task: Task {
+    every minute: Minute {
+      runs_going(result, task, minute) == going_by_changes(all, task, minute)
+    }
+  }
+
+  claim every run in result { has_ends_in(run, all) }
+
   var runs = List<Run>()
-  for of_task in all.chunks_by(change => change.mark.task()) {
-    task = of_task[0].mark.task()
-    var starts = List<Minute>()
-    for change in of_task {
-      for _ in 0..change.started { starts.push(change.mark.minute) }
-      for _ in change.started..0 {
-        start = starts.pop() else panic("a timer starts before it stops")
-        runs.push(Run { task, start, stop: change.mark.minute })
+  chunks = all.chunks_by(change => change.mark.task())
+  for done, of_task in chunks {
+    invariant every task: Task {
+      every minute: Minute {
+        runs_going(runs, task, minute)
+          == chunks[..done].sum(chunk => going_by_changes(chunk, task, minute))
       }
     }
 
-    for start in starts { runs.push(Run { task, start, stop: none }) }
+    invariant every run in runs { has_ends_in(run, all) }
+
+    prove every i in 0..of_task.size {
+      of_task.map(change => change.mark.task())[i] == of_task[0].mark.task()
+    }
+
+    prove every change in of_task { change.mark.task() == of_task[0].mark.task() }
+    runs.append(pair_up_task(of_task[0].mark.task(), of_task))
+  }
+
+  prove every task: Task {
+    every minute: Minute {
+      chunks.sum(chunk => going_by_changes(chunk, task, minute))
+        == going_by_changes(all, task, minute)
+    }
+  } by {
+    sum_by_pieces(all, chunks, change => share(change.mark, change.started, task, minute))
   }
 
   runs
 }
 
 // Returns the runs that the timers make, in an order that doesn't depend on the timers' order.
-pub fn join(timers: [Timer]) -> List<Run> { pair_up(changes(timers)) }
+pub fn join(timers: [Timer]) -> List<Run> {
+  // In every minute, a task has as many runs going as timers.
+  claim every task: Task {
+    every minute: Minute {
+      runs_going(result, task, minute) == timers_going(timers, task, minute)
+    }
+  }
+
+  // No run stops where another for its task starts.
+  claim every earlier in result {
+    every later in result { earlier.task != later.task or earlier.stop != later.start }
+  }
+
+  pair_up(changes(timers))
+}
 
 // True if `first` and `second` are `whole`, stopped and restarted without a gap.
 pub spec fn is_split(whole: Timer, first: Timer, second: Timer) -> Bool {

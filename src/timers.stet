@@ -27,3 +27,7 @@ pub data Timer {
   stop: Minute?,               // This is none if the timer was never stopped.
   is_confirmed: Bool = false,  // The lawyer vouches for it, however long it is.
 } where start <= (stop else start), "a timer can't stop before it starts"
+
+pub spec fn Timer.has(self, minute: Int) -> Bool {
+  @start <= minute and if @stop is some(stop) { minute < stop }
+}
