@@ -135,6 +135,10 @@ fn bill_runs(practice: Practice, all: [Run], confirmed: [Run]) -> Bill {
     entry.tally.follows_calendar(practice.zone, practice.clients)
   }
 
+  claim forgotten.follows_rule(
+    result.set_aside, all, confirmed, practice.zone, practice.longest_timer,
+  )
+
   ordered = all.sorted_by(run => (run.start, alphabetical(run.task)))
   sifted = forgotten.sift(ordered, confirmed, practice.zone, practice.longest_timer)
   var tallies = tally.gather(sifted.sessions, practice.zone, practice.clients)
@@ -153,6 +157,18 @@ pub fn bill(practice: Practice, timers: [Timer]) -> Bill {
   // No real minute is billed twice, whether to two clients or to one.
   claim if succeeds {
     every minute: Minute { times_billed(result.entries, minute) <= 1 }
+  }
+
+  // A run is set aside just when it seems to have been left running, by this practice's clock and
+  // limit.
+  claim if succeeds {
+    forgotten.follows_rule(
+      result.set_aside,
+      runs.join(timers),
+      runs.join(timers.filter(timer => timer.is_confirmed)),
+      practice.zone,
+      practice.longest_timer,
+    )
   }
 
   // An entry's minutes fell on its date, and are after hours just when its client's terms say so.

@@ -4,7 +4,7 @@ import ./calendar { wall_minute }
 import ./overlaps { Session }
 import ./runs { Run }
 import ./terms { minutes_in_day }
-import ./timers { Span }
+import ./timers { Minute, Span }
 
 // A run seems to have been left on overnight if it's going at this time and is longer than this.
 pub const dead_of_night = 4 * 60
@@ -17,6 +17,10 @@ pub data SetAside { run: Run, doubt: Doubt }
 pub data Sifted { sessions: List<Session>, set_aside: List<SetAside> }
 
 fn is_overnight(span: Span, local: Zone) -> Bool {
+  claim result
+    == (span.stop - span.start > 4 * 60
+      and nights_before(local, span.start) < nights_before(local, span.stop))
+
   days = (wall_minute(local, span.start) - dead_of_night).ceil_div(minutes_in_day)
   span.minutes() > longest_at_night
     and days * minutes_in_day + dead_of_night < wall_minute(local, span.stop)
@@ -35,6 +39,44 @@ fn is_vouched_for(session: Session, confirmed: [Run]) -> Bool {
       and session.span.stop <= stop
       and run.task == session.task
   })
+}
+
+// This goes up by one each night, once the minute of 4 AM is over.
+spec fn nights_before(local: Zone, minute: Minute) -> Int {
+  (calendar.clock_seconds(local, minute) - 4 * 3600 - 60).floor_div(86_400)
+}
+
+// The rule for setting a run aside, as README.md gives it. It shares nothing with the code above.
+pub spec fn expected_doubt(run: Run, confirmed: [Run], local: Zone, longest: Int) -> Doubt? {
+  stop = run.stop else return :never_stopped
+  is_confirmed = any cover in confirmed {
+    cover.task == run.task and cover.start <= run.start and cover.stop is some(end) and stop <= end
+  }
+
+  if is_confirmed { return none }
+  if stop - run.start > longest { return :too_long }
+  is_going_at_four = nights_before(local, run.start) < nights_before(local, stop)
+  if stop - run.start > 4 * 60 and is_going_at_four { :overnight } else { none }
+}
+
+// The runs that are set aside are just those that the rule doubts, and each has the rule's reason.
+pub spec fn follows_rule(
+  set_aside: [SetAside],
+  all: [Run],
+  confirmed: [Run],
+  local: Zone,
+  longest: Int,
+) -> Bool {
+  (every item in set_aside {
+    all.has(item.run) and expected_doubt(item.run, confirmed, local, longest) == item.doubt
+  })
+    and every run in all {
+      expected_doubt(run, confirmed, local, longest) is none or is_set_aside(run, set_aside)
+    }
+}
+
+pub spec fn is_set_aside(run: Run, set_aside: [SetAside]) -> Bool {
+  set_aside.any(item => item.run == run)
 }
 
 spec fn is_same(session: Session, run: Run) -> Bool {
@@ -62,13 +104,27 @@ pub fn sift(all: [Run], confirmed: [Run], local: Zone, longest: Size) -> Sifted 
       }))
   }
 
+  claim follows_rule(result.set_aside, all, confirmed, local, longest)
+  claim every session in result.sessions {
+    any run in all {
+      is_same(session, run) and not is_set_aside(run, result.set_aside)
+    }
+  }
+
   // A short run is never held back.
   claim every item in result.set_aside {
     if item.run.stop is some(stop) { stop - item.run.start > min(longest, 4 * 60) }
   }
 
   var sessions = List<Session>(), set_aside = List<SetAside>()
-  for run in all {
+  for done, run in all {
+    invariant follows_rule(set_aside, all[..done], confirmed, local, longest)
+    invariant every session in sessions {
+      any kept in all {
+        is_same(session, kept) and expected_doubt(kept, confirmed, local, longest) is none
+      }
+    }
+
     stop = run.stop else {
       set_aside.push(SetAside { run, doubt: :never_stopped })
       continue
