@@ -2,7 +2,8 @@
 import time { Date }
 import unicode
 import zone { Zone }
-import ./forgotten { SetAside }
+import ./forgotten { SetAside, Sifted }
+import ./overlaps
 import ./runs { Run }
 import ./tally { Tally }
 import ./terms { Charge, Terms }
@@ -77,6 +78,38 @@ pub spec fn has_no_repeats(entries: [Entry]) -> Bool {
   }
 }
 
+pub spec fn is_kept_in(run: Run, minute: Int, set_aside: [SetAside]) -> Bool {
+  run.has(minute) and not forgotten.is_set_aside(run, set_aside)
+}
+
+// A minute is billed once if a run that wasn't set aside was going in it, and otherwise not at all.
+pub spec fn bills_kept_minutes(bill: Bill, all: [Run]) -> Bool {
+  every minute: Minute {
+    times_billed(bill.entries, minute)
+      == if all.any(run => is_kept_in(run, minute, bill.set_aside)) { 1 } else { 0 }
+  }
+}
+
+// A run for the task was going in the minute, and all the others that were going give way to it.
+// Runs that are set aside play no part.
+pub spec fn deserves(task: Task, minute: Int, all: [Run], set_aside: [SetAside]) -> Bool {
+  any winner in all {
+    winner.task == task and is_kept_in(winner, minute, set_aside) and every other in all {
+      if is_kept_in(other, minute, set_aside) {
+        overlaps.gives_way(other.task, other.start, task, winner.start)
+      }
+    }
+  }
+}
+
+pub spec fn is_awarded_fairly(bill: Bill, all: [Run]) -> Bool {
+  every entry in bill.entries {
+    every minute: Minute {
+      if entry.tally.has(minute) { deserves(entry.tally.task, minute, all, bill.set_aside) }
+    }
+  }
+}
+
 // Ignores capitals, so that how a task was typed can't decide a tie.
 fn alphabetical(task: Task) -> List<Text> {
   [task.client, task.matter, task.description].map(name => unicode.name_key(name))
@@ -124,6 +157,23 @@ fn charge_in_order(tallies: [Tally], clients: Map<Text, Terms>) -> List<Entry> {
   entries
 }
 
+proof fn sessions_stand_for_runs(task: Task, minute: Minute, all: [Run], sifted: Sifted) {
+  require every session in sifted.sessions {
+    any run in all {
+      forgotten.is_same(session, run) and not forgotten.is_set_aside(run, sifted.set_aside)
+    }
+  }
+
+  require every run in all {
+    forgotten.is_set_aside(run, sifted.set_aside)
+      or any session in sifted.sessions { forgotten.is_same(session, run) }
+  }
+
+  claim if overlaps.deserves(task, minute, sifted.sessions) {
+    deserves(task, minute, all, sifted.set_aside)
+  }
+}
+
 fn bill_runs(practice: Practice, all: [Run], confirmed: [Run]) -> Bill {
   claim every minute: Minute { times_billed(result.entries, minute) <= 1 }
   claim keeps_caps(result.entries, practice.clients)
@@ -138,9 +188,21 @@ fn bill_runs(practice: Practice, all: [Run], confirmed: [Run]) -> Bill {
   claim forgotten.follows_rule(
     result.set_aside, all, confirmed, practice.zone, practice.longest_timer,
   )
+  claim bills_kept_minutes(result, all)
+  claim is_awarded_fairly(result, all)
 
   ordered = all.sorted_by(run => (run.start, alphabetical(run.task)))
   sifted = forgotten.sift(ordered, confirmed, practice.zone, practice.longest_timer)
+  prove every task: Task {
+    every minute: Minute {
+      if overlaps.deserves(task, minute, sifted.sessions) {
+        deserves(task, minute, all, sifted.set_aside)
+      }
+    }
+  } by {
+    sessions_stand_for_runs(task, minute, all, sifted)
+  }
+
   var tallies = tally.gather(sifted.sessions, practice.zone, practice.clients)
 
   // Travel comes last, so that it never crowds work out of a capped day.
@@ -170,6 +232,11 @@ pub fn bill(practice: Practice, timers: [Timer]) -> Bill {
       practice.longest_timer,
     )
   }
+
+  // Every minute of the other runs is billed. Work gets it before travel, and otherwise the
+  // interruption does.
+  claim if succeeds { bills_kept_minutes(result, runs.join(timers)) }
+  claim if succeeds { is_awarded_fairly(result, runs.join(timers)) }
 
   // An entry's minutes fell on its date, and are after hours just when its client's terms say so.
   claim if succeeds {

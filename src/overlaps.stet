@@ -39,6 +39,27 @@ pub spec fn is_fair(stretch: Stretch, sessions: [Session]) -> Bool {
     }
 }
 
+// A session for the task was running in the minute, and none that was running has a better right to
+// it.
+pub spec fn deserves(task: Task, minute: Int, sessions: [Session]) -> Bool {
+  any winner in sessions {
+    winner.task == task and winner.span.has(minute) and every other in sessions {
+      if other.span.has(minute) {
+        gives_way(other.task, other.span.start, task, winner.span.start)
+      }
+    }
+  }
+}
+
+// Travel gives way to anything else. Otherwise a task gives way to one that began no earlier.
+pub spec fn gives_way(task: Task, start: Int, to: Task, its_start: Int) -> Bool {
+  if (task.activity == :travel) == (to.activity == :travel) {
+    start <= its_start
+  } else {
+    task.activity == :travel
+  }
+}
+
 // Returns the stretches in order of time. The sessions have to be in order of their starts, and a
 // tie goes to the one that's listed first.
 pub fn award(sessions: [Session]) -> List<Stretch> {

@@ -52,8 +52,18 @@ pub spec fn Tally.follows_calendar(self, local: Zone, clients: Map<Text, Terms>)
   if clients.get(@task.client) is some(agreed) { @agrees_with(local, agreed.office_hours) }
 }
 
+pub spec fn Tally.is_deserved(self, sessions: [Session]) -> Bool {
+  every minute: Minute {
+    if @has(minute) { overlaps.deserves(@task, minute, sessions) }
+  }
+}
+
 fn Tally.add(edit self, piece: Piece) {
   claim @date == old @date and @task == old @task
+  claim every minute: Minute {
+    @has(minute) == ((old self).has(minute) or piece.span.has(minute))
+  }
+
   claim every minute: Minute {
     @times_counted(minute)
       == (old self).times_counted(minute) + if piece.span.has(minute) { 1 } else { 0 }
@@ -127,6 +137,10 @@ spec fn all_follow_calendar(tallies: Tallies, local: Zone, clients: Map<Text, Te
   every _, each in tallies { each.follows_calendar(local, clients) }
 }
 
+spec fn are_all_deserved(tallies: Tallies, sessions: [Session]) -> Bool {
+  every _, each in tallies { each.is_deserved(sessions) }
+}
+
 // The only tallies that are new have no minutes, and the others have the minutes that they had.
 spec fn has_same_minutes(tallies: Tallies, before: Tallies) -> Bool {
   every key, each in tallies {
@@ -163,6 +177,16 @@ fn record_win(edit tallies: Tallies, piece: Piece, winner: Task) {
       == times_in(old tallies, minute) + if piece.span.has(minute) { 1 } else { 0 }
   }
 
+  // No other tally gains a minute.
+  claim every key, each in tallies {
+    every minute: Minute {
+      if each.has(minute) {
+        (key.1 == winner and piece.span.has(minute))
+          or ((old tallies).get(key) is some(before) and before.has(minute))
+      }
+    }
+  }
+
   claim every local: Zone {
     every clients: Map<Text, Terms> {
       if is_filed(old tallies)
@@ -194,13 +218,17 @@ pub fn gather(sessions: [Session], local: Zone, clients: Map<Text, Terms>) -> Li
     }
   }
 
-  // Its minutes fell on its date, and are after hours by its own client's office hours.
+  // Each minute goes to a task that has the best right to it.
+  claim every each in result { each.is_deserved(sessions) }
+
+  // A tally's minutes fell on its date, and are after hours by its own client's office hours.
   claim every each in result { each.follows_calendar(local, clients) }
 
   var tallies = Tallies()
   stretches = overlaps.award(sessions)
   for done, stretch in stretches {
     invariant is_filed(tallies)
+    invariant are_all_deserved(tallies, sessions)
     invariant all_follow_calendar(tallies, local, clients)
     invariant every minute: Minute {
       times_in(tallies, minute) == stretches[..done].count(each => each.span.has(minute))
@@ -211,11 +239,18 @@ pub fn gather(sessions: [Session], local: Zone, clients: Map<Text, Terms>) -> Li
     pieces = calendar.cut(stretch.span, local, clients[winner.client].office_hours)
     for recorded, piece in pieces {
       invariant is_filed(tallies)
+      invariant are_all_deserved(tallies, sessions)
       invariant all_follow_calendar(tallies, local, clients)
       invariant every minute: Minute {
         times_in(tallies, minute)
           == stretches[..done].count(each => each.span.has(minute))
             + pieces[..recorded].count(each => each.span.has(minute))
+      }
+
+      prove every minute: Minute {
+        if piece.span.has(minute) {
+          stretch.span.has(minute) and overlaps.deserves(winner, minute, sessions)
+        }
       }
 
       record_win(edit tallies, piece, winner)
