@@ -110,6 +110,52 @@ pub spec fn is_awarded_fairly(bill: Bill, all: [Run]) -> Bool {
   }
 }
 
+// The next three are the harms to rule out. They speak of the timers as she gave them, and not of
+// runs that the code made from those.
+pub spec fn bills_only_timed_minutes(bill: Bill, timers: [Timer]) -> Bool {
+  every entry in bill.entries {
+    every minute: Minute {
+      if entry.tally.has(minute) {
+        timers.any(timer => timer.task == entry.tally.task and timer.has(minute))
+      }
+    }
+  }
+}
+
+pub spec fn loses_no_minute(bill: Bill, timers: [Timer]) -> Bool {
+  every timer in timers {
+    every minute: Minute {
+      if timer.has(minute) {
+        times_billed(bill.entries, minute) == 1 or bill.sets_aside(timer.task, minute)
+      }
+    }
+  }
+}
+
+pub spec fn bills_no_travel_during_work(bill: Bill, timers: [Timer]) -> Bool {
+  every entry in bill.entries {
+    every timer in timers {
+      every minute: Minute {
+        if entry.tally.task.activity == :travel and entry.tally.has(minute) and timer.has(minute) {
+          timer.task.activity == :travel or bill.sets_aside(timer.task, minute)
+        }
+      }
+    }
+  }
+}
+
+pub spec fn Bill.sets_aside(self, task: Task, minute: Int) -> Bool {
+  @set_aside.any(item => item.run.task == task and item.run.has(minute))
+}
+
+proof fn runs_stand_for_timers(bill: Bill, all: [Run], timers: [Timer]) {
+  require runs.cover_same_minutes(all, timers)
+  require bills_kept_minutes(bill, all) and is_awarded_fairly(bill, all)
+  claim bills_only_timed_minutes(bill, timers)
+  claim loses_no_minute(bill, timers)
+  claim bills_no_travel_during_work(bill, timers)
+}
+
 // Ignores capitals, so that how a task was typed can't decide a tie.
 fn alphabetical(task: Task) -> List<Text> {
   [task.client, task.matter, task.description].map(name => unicode.name_key(name))
@@ -238,6 +284,11 @@ pub fn bill(practice: Practice, timers: [Timer]) -> Bill {
   claim if succeeds { bills_kept_minutes(result, runs.join(timers)) }
   claim if succeeds { is_awarded_fairly(result, runs.join(timers)) }
 
+  // Whatever the runs are, no minute is made up or silently lost, and work replaces travel.
+  claim if succeeds { bills_only_timed_minutes(result, timers) }
+  claim if succeeds { loses_no_minute(result, timers) }
+  claim if succeeds { bills_no_travel_during_work(result, timers) }
+
   // An entry's minutes fell on its date, and are after hours just when its client's terms say so.
   claim if succeeds {
     every entry in result.entries {
@@ -265,7 +316,10 @@ pub fn bill(practice: Practice, timers: [Timer]) -> Bill {
     fail UnknownClient { name: stray.task.client }
   }
 
-  bill_runs(practice, runs.join(timers), runs.join(timers.filter(timer => timer.is_confirmed)))
+  all = runs.join(timers)
+  made = bill_runs(practice, all, runs.join(timers.filter(timer => timer.is_confirmed)))
+  proof runs_stand_for_timers(made, all, timers)
+  made
 }
 
 // Stopping and restarting a timer without a gap leaves the whole bill as it was. `after` is

@@ -19,6 +19,22 @@ pub spec fn timers_going(timers: [Timer], task: Task, minute: Int) -> Int {
   timers.count(timer => timer.task == task and timer.has(minute))
 }
 
+// Each minute of a timer is in a run for its task, and each minute of a run is in a timer.
+pub spec fn cover_same_minutes(runs: [Run], timers: [Timer]) -> Bool {
+  (every timer in timers {
+    every minute: Minute {
+      if timer.has(minute) { runs.any(run => run.task == timer.task and run.has(minute)) }
+    }
+  })
+    and every run in runs {
+      every minute: Minute {
+        if run.has(minute) {
+          timers.any(timer => timer.task == run.task and timer.has(minute))
+        }
+      }
+    }
+}
+
 type ActivityIndex = Int where 0 <= it < Activity.all.size
 
 // A task at a minute, in a form that can be sorted.
@@ -262,6 +278,8 @@ pub fn join(timers: [Timer]) -> List<Run> {
       runs_going(result, task, minute) == timers_going(timers, task, minute)
     }
   }
+
+  claim cover_same_minutes(result, timers)
 
   // No run stops where another for its task starts.
   claim every earlier in result {
