@@ -35,6 +35,20 @@ pub spec fn cover_same_minutes(runs: [Run], timers: [Timer]) -> Bool {
     }
 }
 
+// A run that starts during another for the same task stops no later than that one does.
+pub spec fn are_nested(runs: [Run]) -> Bool {
+  every outer in runs {
+    every inner in runs {
+      if inner.task == outer.task
+          and outer.start < inner.start
+          and outer.stop is some(end)
+          and inner.start < end {
+        inner.stop is some(stop) and stop <= end
+      }
+    }
+  }
+}
+
 type ActivityIndex = Int where 0 <= it < Activity.all.size
 
 // A task at a minute, in a form that can be sorted.
@@ -171,6 +185,25 @@ spec fn going_so_far(runs: [Run], starts: [Minute], minute: Int) -> Int {
   runs.count(run => run.has(minute)) + starts.count(start => start <= minute)
 }
 
+spec fn is_in_order(all: [Change]) -> Bool {
+  every j in 0..all.size {
+    every i in 0..j { all[i].mark < all[j].mark }
+  }
+}
+
+// The starts that have no stop yet are in order, and none is inside a run that has ended.
+spec fn is_stacked(runs: [Run], starts: [Minute], now: Int) -> Bool {
+  are_nested(runs)
+    and (every j in 0..starts.size {
+      starts[j] <= now and every i in 0..j { starts[i] <= starts[j] }
+    })
+    and every run in runs {
+      run.stop is some(stop)
+        and stop <= now
+        and every start in starts { start <= run.start or stop <= start }
+    }
+}
+
 // Each stop ends its task's latest start. So a short timer stays a run of its own, even inside a
 // forgotten one for the same task.
 fn pair_up_task(task: Task, own: [Change]) -> List<Run> {
@@ -180,6 +213,7 @@ fn pair_up_task(task: Task, own: [Change]) -> List<Run> {
   }
 
   claim every run in result { run.task == task and has_ends_in(run, own) }
+  claim if is_in_order(own) { are_nested(result) }
 
   var runs = List<Run>(), starts = List<Minute>()
   for done, change in own {
@@ -189,6 +223,13 @@ fn pair_up_task(task: Task, own: [Change]) -> List<Run> {
 
     invariant every run in runs { run.task == task and has_ends_in(run, own) }
     invariant every start in starts { starts_at(own, task, start) }
+    invariant if is_in_order(own) {
+      if done == 0 {
+        runs.is_empty() and starts.is_empty()
+      } else {
+        is_stacked(runs, starts, own[done - 1].mark.minute)
+      }
+    }
 
     for pushed in 0..change.started {
       invariant every minute: Minute {
@@ -197,6 +238,7 @@ fn pair_up_task(task: Task, own: [Change]) -> List<Run> {
       }
 
       invariant every start in starts { starts_at(own, task, start) }
+      invariant if is_in_order(own) { is_stacked(runs, starts, change.mark.minute) }
 
       starts.push(change.mark.minute)
     }
@@ -210,6 +252,7 @@ fn pair_up_task(task: Task, own: [Change]) -> List<Run> {
 
       invariant every run in runs { run.task == task and has_ends_in(run, own) }
       invariant every start in starts { starts_at(own, task, start) }
+      invariant if is_in_order(own) { is_stacked(runs, starts, change.mark.minute) }
 
       start = starts.pop() else panic("a timer starts before it stops")
       runs.push(Run { task, start, stop: change.mark.minute })
@@ -222,11 +265,42 @@ fn pair_up_task(task: Task, own: [Change]) -> List<Run> {
     }
 
     invariant every run in runs { run.task == task and has_ends_in(run, own) }
+    invariant if is_in_order(own) {
+      are_nested(runs) and every run in runs {
+        if run.stop is some(stop) {
+          every start in starts { start <= run.start or stop <= start }
+        }
+      }
+    }
 
     runs.push(Run { task, start, stop: none })
   }
 
   runs
+}
+
+// Sorting puts all of a task's changes together.
+proof fn one_chunk_each(all: [Change]) {
+  require is_in_order(all)
+
+  spec chunks = all.chunks_by(change => change.mark.task())
+  claim every chunk in chunks {
+    is_in_order(chunk) and every change in chunk { all.has(change) }
+  }
+
+  claim every j in 0..chunks.size {
+    every i in 0..j { chunks[i][0].mark.task() != chunks[j][0].mark.task() }
+  }
+
+  decreases all.size
+
+  if all.size > 0 {
+    spec rest = all[chunks[0].size..]
+    prove identical(chunks, [all[..chunks[0].size]] + rest.chunks_by(change => change.mark.task()))
+    one_chunk_each(rest)
+    prove if rest.size > 0 { rest[0].mark.task() != all[0].mark.task() }
+    prove every change in rest { change.mark.task() != all[0].mark.task() }
+  }
 }
 
 fn pair_up(all: [Change]) -> List<Run> {
@@ -237,10 +311,18 @@ fn pair_up(all: [Change]) -> List<Run> {
   }
 
   claim every run in result { has_ends_in(run, all) }
+  claim if is_in_order(all) { are_nested(result) }
 
   var runs = List<Run>()
   chunks = all.chunks_by(change => change.mark.task())
+  proof if is_in_order(all) { one_chunk_each(all) }
   for done, of_task in chunks {
+    invariant if is_in_order(all) {
+      are_nested(runs) and every run in runs {
+        every j in done..chunks.size { run.task != chunks[j][0].mark.task() }
+      }
+    }
+
     invariant every task: Task {
       every minute: Minute {
         runs_going(runs, task, minute)
@@ -285,6 +367,9 @@ pub fn join(timers: [Timer]) -> List<Run> {
   claim every earlier in result {
     every later in result { earlier.task != later.task or earlier.stop != later.start }
   }
+
+  // Where a task's timers overlap, each stop ends the latest start.
+  claim are_nested(result)
 
   pair_up(changes(timers))
 }
