@@ -1,5 +1,5 @@
 // These tests run the real main on a simulated machine.
-import server/scenarios { CommandResult, run_command, write_file }
+import server/scenarios { CommandResult, run_command, start_command, write_file }
 
 const example_terms: Str = embed "../example/terms.txt"
 const example_timers: Str = embed "../example/timers.txt"
@@ -40,6 +40,14 @@ test "a missing file or argument exits with 2" with scenarios {
     }
 
     expect run_command("terms").exit_code == 2
+  })
+}
+
+test "a bill that can't be written out exits with 3" with scenarios {
+  with_example(() => {
+    command = start_command("terms timers", has_piped_output: true)
+    command.close_output()
+    expect command.wait_for_exit(5s) == 3
   })
 }
 
