@@ -11,6 +11,12 @@
 - **When does a timer seem to have been left running?** We chose 8 hours, which can be changed, and
   the 4 AM rule, which can't. A restart mustn't raise the bill, so an honest morning that's followed
   without a gap by a forgotten timer for the same task is set aside with it.
+- **What if a forgotten timer overlaps an honest one for the same task?** Then rules 4 and 7 pull
+  apart. Drafting from 9 to 11 with a second timer left on from 9:30 is, but for a restart at 11, the
+  same as one left on from 9 with an honest one from 9:30 to 11. We keep rule 4, so both bill 9:30 to
+  11 and set aside a timer from 9. In the first case that holds back an honest half hour, and the
+  drafting now counts as interrupting anything that began between 9 and 9:30. She hears of the
+  set-aside timer, and correcting it puts the bill right.
 - **Do holidays count as after hours?** For now they're ordinary days.
 
 ## Rules that must always hold
@@ -27,7 +33,8 @@
 - A task is a client, a matter, an activity and a description. The timers file matches names without
   regard to capitals, and keeps the first spelling. The library compares them exactly.
 - Of timers that began in the same minute, the one that stopped first wins, and then a call beats desk
-  work. Any tie that's left goes by alphabetical order, and is announced.
+  work. Any tie that's left goes by alphabetical order of client, matter and description, and is
+  announced. That ignores capitals, and puts accented letters after z.
 - Work for the client that she's traveling for also replaces the travel.
 - Where timers for one task overlap, each stop ends the latest start. So their shared minutes are a
   timer of their own, which is billed even if the longer one around it is set aside.
@@ -43,7 +50,9 @@
 - Rounding to the nearest increment goes up from halfway. Each entry's fee is rounded to the nearest
   cent, and half a cent goes up. Money is always spoken as dollars.
 - A time is refused if it might be misread: "2:00" with no AM or PM, "10:00 to 11 PM", a stop before
-  its start, or one that the clocks skipped or showed twice. A stop at midnight ends that day.
+  its start, or one that the clocks skipped or showed twice.
+- A stop at midnight ends that day. But midnight on a given date is that date's start, and "midnight
+  to midnight" with no date is no time at all.
 - The first mistake in a file stops the command, and nothing is billed.
 - So that fees can't overflow, a rate can be up to a million dollars an hour, a percentage up to
   10,000 and an increment up to a day. Years run from 1 to 9998.

@@ -1,4 +1,5 @@
 import ./samples { at, chicago, drafting, research, timer }
+import ./sheets { DrawnPractice, Sheet, practice_of, timers_of }
 import ./tally { Loss }
 import ./terms { Minutes, OfficeHours, weekdays }
 import ./timers { Span }
@@ -83,6 +84,36 @@ test "a forgotten timer takes nothing from others, until it's confirmed" {
   expect summary([trip, long]) == ["train 120 120"]
   expect summary([trip, Timer { ..long, is_confirmed: true }])
     == ["train 60 60", "research 720 720"]
+}
+
+test "a forgotten timer for a task of its own changes no entry" (
+  sheet: Sheet,
+  drawn: DrawnPractice,
+  delay: u8,
+  never_stops: Bool,
+) {
+  own = practice_of(drawn)
+  honest = timers_of(sheet, drawn.place)
+  like = honest.first() else return
+  start = like.start + delay - 60
+  stop: Minute? = if never_stops { none } else { start + own.longest_timer + 1 }
+  left_on = timer(Task { ..like.task, description: "left on" }, start, stop)
+  (before, after) = (bill(own, honest), bill(own, honest + [left_on]))
+  expect after.entries == before.entries
+  expect after.set_aside.size == before.set_aside.size + 1
+}
+
+// This is an open question in NOTES.md. A restart at 11 turns either sheet into the same timers.
+test "where a forgotten timer overlaps one for its own task, their shared minutes are billed" {
+  (first_stop, second_stop) = each<(Minute?, Minute?)>((at(11), none), (none, at(11)))
+  timers = [
+    timer(drafting, at(9), first_stop),
+    timer(research, at(9, 15), at(11)),
+    timer(drafting, at(9, 30), second_stop),
+  ]
+  expect summary(timers) == ["research 15 15", "drafting 90 90"]
+  expect bill(practice(), timers).set_aside.map(item => item.run)
+    == [Run { task: drafting, start: at(9), stop: none }]
 }
 
 test "a later timer that never ends doesn't undo a confirmation" {

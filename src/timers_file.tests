@@ -1,5 +1,7 @@
+import ./calendar
 import ./phrases { BadLine }
 import ./samples { at, chicago, drafting, research, timer, utc_minute }
+import ./sheets { DrawnPractice, Sheet, practice_of, timers_of }
 import ./terms { Terms }
 
 fn practice(local: Zone = Zone.new_utc()) -> Practice {
@@ -79,6 +81,36 @@ test "a time that didn't happen exactly once isn't guessed at" {
   }
 
   expect in_chicago("2027-11-08", "the second 1:30 AM onward") fails BadLine { .. }
+}
+
+test "midnight ends the day, unless it has a date or the timer also starts then" {
+  expect in_chicago("2027-01-04", each("11 PM to midnight", "11 PM to midnight on 2027-01-05"))
+    == [timer(drafting, at(29), at(30))]
+  expect in_chicago("2027-01-04", "11 PM to midnight on 2027-01-04") fails BadLine { .. }
+  expect in_chicago("2027-01-04", "midnight to midnight") == [timer(drafting, at(6), at(6))]
+}
+
+// Writes a timer with its times as they'd be read aloud.
+fn typed(of: Timer, local: Zone) -> Text {
+  ending = if of.stop is some(stop) {
+    "to {words.time_at(local, stop)} on {calendar.date_at(local, stop)}"
+  } else {
+    "onward"
+  }
+
+  task = of.task
+  "Date: {calendar.date_at(local, of.start)}\n{words.time_at(local, of.start)} {ending}; "
+    + "{task.client}; {task.matter}; {task.activity.name}; {task.description}"
+    + if of.is_confirmed { "; confirmed" } else { "" }
+}
+
+test "timers that are typed as they're spoken read back the same" (
+  sheet: Sheet,
+  drawn: DrawnPractice,
+) {
+  own = practice_of(drawn)
+  all = timers_of(sheet, drawn.place)
+  expect read(all.map(one => typed(one, own.zone)).join("\n"), own) == all
 }
 
 test "any date and times are read or refused, without a panic" (
