@@ -2,7 +2,7 @@
 import time { Date }
 import unicode
 import zone { Zone }
-import ./forgotten { SetAside, Sifted }
+import ./forgotten { SetAside }
 import ./overlaps
 import ./runs { Run }
 import ./tally { Tally }
@@ -203,23 +203,6 @@ fn charge_in_order(tallies: [Tally], clients: Map<Text, Terms>) -> List<Entry> {
   entries
 }
 
-proof fn sessions_stand_for_runs(task: Task, minute: Minute, all: [Run], sifted: Sifted) {
-  require every session in sifted.sessions {
-    any run in all {
-      forgotten.is_same(session, run) and not forgotten.is_set_aside(run, sifted.set_aside)
-    }
-  }
-
-  require every run in all {
-    forgotten.is_set_aside(run, sifted.set_aside)
-      or any session in sifted.sessions { forgotten.is_same(session, run) }
-  }
-
-  claim if overlaps.deserves(task, minute, sifted.sessions) {
-    deserves(task, minute, all, sifted.set_aside)
-  }
-}
-
 fn bill_runs(practice: Practice, all: [Run], confirmed: [Run]) -> Bill {
   claim every minute: Minute { times_billed(result.entries, minute) <= 1 }
   claim keeps_caps(result.entries, practice.clients)
@@ -245,8 +228,6 @@ fn bill_runs(practice: Practice, all: [Run], confirmed: [Run]) -> Bill {
         deserves(task, minute, all, sifted.set_aside)
       }
     }
-  } by {
-    sessions_stand_for_runs(task, minute, all, sifted)
   }
 
   var tallies = tally.gather(sifted.sessions, practice.zone, practice.clients)

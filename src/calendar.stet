@@ -44,7 +44,6 @@ pub fn wall_minute(local: Zone, minute: Minute) -> Int {
 pub fn date_at(local: Zone, minute: Minute) -> Date {
   claim falls_on(local, minute, result)
 
-  proof time.date_round_trip_from_day(clock_seconds(local, minute).floor_div(86_400))
   Date.from_day_number(wall_minute(local, minute).floor_div(minutes_in_day))
 }
 
@@ -116,8 +115,6 @@ pub fn cut(span: Span, local: Zone, office: OfficeHours) -> List<Piece> {
       pieces.count(piece => piece.span.has(minute))
         == if span.start <= minute < start { 1 } else { 0 }
     }
-
-    invariant every piece in pieces { piece.agrees_with(local, office) }
 
     piece = first_piece(Span { start, stop: span.stop }, local, office)
     start = piece.span.stop

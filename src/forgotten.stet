@@ -79,7 +79,7 @@ pub spec fn is_set_aside(run: Run, set_aside: [SetAside]) -> Bool {
   set_aside.any(item => item.run == run)
 }
 
-pub spec fn is_same(session: Session, run: Run) -> Bool {
+spec fn is_same(session: Session, run: Run) -> Bool {
   session.task == run.task and session.span.start == run.start and run.stop == session.span.stop
 }
 
@@ -117,8 +117,7 @@ pub fn sift(all: [Run], confirmed: [Run], local: Zone, longest: Size) -> Sifted 
   }
 
   var sessions = List<Session>(), set_aside = List<SetAside>()
-  for done, run in all {
-    invariant follows_rule(set_aside, all[..done], confirmed, local, longest)
+  for run in all {
     invariant every session in sessions {
       any kept in all {
         is_same(session, kept) and expected_doubt(kept, confirmed, local, longest) is none

@@ -217,12 +217,11 @@ fn pair_up_task(task: Task, own: [Change]) -> List<Run> {
 
   var runs = List<Run>(), starts = List<Minute>()
   for done, change in own {
+    // Each start adds one to the runs that are going from then on, and each stop takes one away.
     invariant every minute: Minute {
       going_so_far(runs, starts, minute) == going_by_changes(own[..done], task, minute)
     }
 
-    invariant every run in runs { run.task == task and has_ends_in(run, own) }
-    invariant every start in starts { starts_at(own, task, start) }
     invariant if is_in_order(own) {
       if done == 0 {
         runs.is_empty() and starts.is_empty()
@@ -238,7 +237,6 @@ fn pair_up_task(task: Task, own: [Change]) -> List<Run> {
       }
 
       invariant every start in starts { starts_at(own, task, start) }
-      invariant if is_in_order(own) { is_stacked(runs, starts, change.mark.minute) }
 
       starts.push(change.mark.minute)
     }
@@ -250,10 +248,6 @@ fn pair_up_task(task: Task, own: [Change]) -> List<Run> {
             + share(change.mark, max(change.started, 0) - popped, task, minute)
       }
 
-      invariant every run in runs { run.task == task and has_ends_in(run, own) }
-      invariant every start in starts { starts_at(own, task, start) }
-      invariant if is_in_order(own) { is_stacked(runs, starts, change.mark.minute) }
-
       start = starts.pop() else panic("a timer starts before it stops")
       runs.push(Run { task, start, stop: change.mark.minute })
     }
@@ -264,7 +258,6 @@ fn pair_up_task(task: Task, own: [Change]) -> List<Run> {
       going_so_far(runs, starts[done..], minute) == going_by_changes(own, task, minute)
     }
 
-    invariant every run in runs { run.task == task and has_ends_in(run, own) }
     invariant if is_in_order(own) {
       are_nested(runs) and every run in runs {
         if run.stop is some(stop) {
@@ -420,6 +413,7 @@ pub proof fn restart_leaves_no_trace(
 
   // The first half's stop cancels the second half's start.
   prove every at: Mark { net(before, at) == net(after, at) } by {
+    // Their order makes no difference.
     permutation_sum(before + [first, second], after + [whole], timer => effect(timer, at))
   }
 
@@ -431,7 +425,7 @@ pub proof fn restart_leaves_no_trace(
   // Both halves are confirmed or neither is, so they cancel here too.
   prove every at: Mark { net(confirmed_before, at) == net(confirmed_after, at) } by {
     net_of_confirmed(before, at)
-    net_of_confirmed(after, at)
+    net_of_confirmed(after, at)  // The same goes for both lists.
     permutation_sum(before + [first, second], after + [whole], timer => if timer.is_confirmed {
       effect(timer, at)
     } else {
