@@ -71,3 +71,16 @@ test "CSV has the entries that bill something, and what to check is still said" 
     }
   })
 }
+
+test "with CSV, every thing to check is said, even if nothing is billed" with scenarios {
+  with_example(() => {
+    write_file(
+      "day",
+      "Date: 2027-01-04\n9 AM onward; Acme; Merger; work; a\n1 PM onward; Baker; Lease; work; b",
+    )
+    result = run_command("--csv terms day")
+    expect result.exit_code == 0 and result.stdout.count("\n") == 1
+    expect result.stderr.count("A timer was set aside") == 2
+    expect result.stderr.contains("Merger, a.") and result.stderr.contains("Lease, b.")
+  })
+}

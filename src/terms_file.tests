@@ -35,6 +35,24 @@ test "every setting is read, and each client starts from the defaults" {
   expect practice.clients["Baker"] == Terms { rate: 200 }
 }
 
+test "what's left out is as README.md says" {
+  practice = read("Time zone: UTC\nClient: Acme\nRate: 300")
+  expect practice.longest_timer == 480
+  expect practice.clients["Acme"] == Terms {
+    rate: 300,
+    increment: 6,
+    rounding: :up,
+    daily_cap: none,
+    travel_percent: 100,
+    after_hours_percent: 100,
+    office_hours: OfficeHours {
+      opens: 540,
+      closes: 1020,
+      days: [true, true, true, true, true, false, false],
+    },
+  }
+}
+
 test "a bad term is refused, with its line" {
   line = each(
     "Rate: -1",
