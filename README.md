@@ -97,27 +97,53 @@ expect narration.explain(bill.entries[0], zone)
 
 ## What's proved, and what's tested
 
-These are proved of every bill that `billing.bill` returns:
+`billing.bill` is proved to refuse timers only if one's client has no terms. The rest is proved of
+every bill that it returns, in any time zone.
+
+**Of the timers as they were given:**
 
 - No real minute is in two entries, or twice in one. Rounding's extra minutes aren't real minutes.
+- Each of an entry's real minutes was timed for that entry's task.
+- Each timed minute is in some entry, or else in a set-aside timer for the task that timed it.
+- A minute never counts as travel if work or a call was being timed in it, unless a timer for that
+  work or call was set aside over that minute.
 - Stopping and restarting a timer without a gap leaves the whole bill exactly as it was, provided
   that both parts have the same task, and both are confirmed or neither is.
-- A task has at most one entry for each date, which bills less than one increment more than its real
-  minutes.
-- A client's entries for one date never bill more minutes than its cap.
 
-These are proved of single steps. That the steps are put together correctly is only tested.
+**Of the timers once they're joined:**
 
-- Each minute of the timers that are kept is counted exactly once, and no other minute is.
-- A minute goes to a timer that was running in it. Travel never gets one in which work or a call was
-  running, and otherwise no timer that began later is passed over.
-- Each joined timer is either kept or set aside. None is kept that was never stopped, or that's over
-  the limit and unconfirmed.
-- Rounding gives whole increments in the client's direction, and the cap removes only those that
-  don't fit.
+- In every minute, a task has as many joined timers going as it had timers. None stops where another
+  for its task starts, and where two overlap, the one that started later stops no later.
+- One is set aside just when step 2 above says so, by the practice's own limit and clock, and with
+  the right reason.
+- A minute is in an entry just when one of the others was going in it. So those that are set aside
+  bill nothing and take nothing. That's not always so of a timer as it was typed, if it overlaps
+  another for its own task. NOTES.md has that case among its open questions.
+- Work and calls get a minute before travel, and otherwise no timer that began later is passed over.
 
-These are only tested: which stretches the timers are joined into, ties, the 4 AM rule, dates, office
-hours and clock changes, fees, the sentences, the CSV and the two readers. Generated bills are
-compared with a separate model that goes a minute at a time. Indexes and arithmetic that aren't proved
-safe are checked at run time. A script runs 200,000 timers through the built program, which takes
-about two seconds.
+**Of the entries:**
+
+- An entry's real minutes all fell on its date, in the practice's zone. A trip's all count as travel,
+  and the others are after hours just when they're outside the office hours in that client's terms.
+- A task has at most one entry for each date. Unpaid time is left out, and the rest is rounded to whole
+  increments in the client's direction, by less than one.
+- A client's entries for one date never bill more minutes than its cap. An entry is cut only if that
+  day has no room for another increment.
+- The billed minutes are divided between the rates as NOTES.md says. The fee is each of them at its
+  percentage of that client's rate, to the nearest cent.
+
+**Where the proofs stop.** They begin at the `Practice` and the `Timer`s, and end at the `Bill`. They
+take the zone's offsets from Stet's time zone data. They say nothing of a call that crashes: indexes
+and arithmetic that aren't proved safe are checked at run time.
+
+These are only tested:
+
+- Which of two timers that began in the same minute wins, and which entry a cap cuts first.
+- The order of the entries, and what each one says it gave up to other tasks.
+- The sentences and their totals, including that each set-aside timer and each tie is announced.
+- The CSV, the two readers, the default terms and the exit codes.
+
+Generated bills are compared with a separate model that goes a minute at a time. They vary the zone,
+the longest timer, the names and every term, on days with and without clock changes. Such bills are
+also read aloud and written as CSV, and their timers are typed and read back. A script runs 200,000
+timers through the built program, which takes about two seconds.
