@@ -121,6 +121,14 @@ test "a later timer that never ends doesn't undo a confirmation" {
   expect summary([long, Timer { ..long, start: at(10), stop: none }]) == ["drafting 540 540"]
 }
 
+test "confirming a long timer doesn't confirm a forgotten one inside it" {
+  trial = Timer { ..timer(drafting, at(8), at(22)), is_confirmed: true }
+  timers = [trial, timer(research, at(9), at(12)), timer(drafting, at(10), at(21))]
+  expect summary(timers) == ["drafting 660 660", "research 180 180"]
+  expect bill(practice(), timers).set_aside.map(item => item.run)
+    == [Run { task: drafting, start: at(10), stop: at(21) }]
+}
+
 test "a tie goes to the first name, whatever its capitals" {
   tied =
     ["Zoning", "appeal"].map(name => timer(Task { ..drafting, description: name }, at(9), at(10)))
