@@ -110,6 +110,21 @@ pub spec fn is_awarded_fairly(bill: Bill, all: [Run]) -> Bool {
   }
 }
 
+// A run that seems to have been left running is only kept if it starts and stops when timers that
+// she confirmed did. Lying inside a confirmed timer isn't enough.
+pub spec fn keeps_only_confirmed(
+  bill: Bill,
+  all: [Run],
+  timers: [Timer],
+  practice: Practice,
+) -> Bool {
+  every run in all {
+    forgotten.expected_doubt(run, [], practice.zone, practice.longest_timer) is none
+      or forgotten.is_set_aside(run, bill.set_aside)
+      or run.has_ends_of(timers.filter(timer => timer.is_confirmed))
+  }
+}
+
 // The next three are the harms to rule out. They speak of the timers as she gave them, and not of
 // runs that the code made from those.
 pub spec fn bills_only_timed_minutes(bill: Bill, timers: [Timer]) -> Bool {
@@ -258,6 +273,11 @@ pub fn bill(practice: Practice, timers: [Timer]) -> Bill {
       practice.zone,
       practice.longest_timer,
     )
+  }
+
+  // Confirming one timer never lets a forgotten one through.
+  claim if succeeds {
+    keeps_only_confirmed(result, runs.join(timers), timers, practice)
   }
 
   // Every minute of the other runs is billed. Work gets it before travel, and otherwise the

@@ -11,6 +11,12 @@ pub spec fn Run.has(self, minute: Int) -> Bool {
   @start <= minute and if @stop is some(stop) { minute < stop }
 }
 
+// One of the timers for its task started when it did, and one stopped when it did.
+pub spec fn Run.has_ends_of(self, timers: [Timer]) -> Bool {
+  timers.any(timer => timer.task == @task and timer.start == @start)
+    and (@stop is none or timers.any(timer => timer.task == @task and timer.stop == @stop))
+}
+
 pub spec fn runs_going(runs: [Run], task: Task, minute: Int) -> Int {
   runs.count(run => run.task == task and run.has(minute))
 }
@@ -355,6 +361,7 @@ pub fn join(timers: [Timer]) -> List<Run> {
   }
 
   claim cover_same_minutes(result, timers)
+  claim every run in result { run.has_ends_of(timers) }
 
   // No run stops where another for its task starts.
   claim every earlier in result {
