@@ -38,6 +38,8 @@
 - Work for the client that she's traveling for also replaces the travel.
 - Where timers for one task overlap, each stop ends the latest start. So their shared minutes are a
   timer of their own, which is billed even if the longer one around it is set aside.
+- Confirming a timer vouches for that timer alone. Another long one for its task is still set aside,
+  even if it lies inside the confirmed one, unless their times are just the same.
 - A timer that starts and stops in the same minute bills nothing, and isn't mentioned.
 - Work that crosses local midnight makes an entry for each day, and each is rounded.
 - A task that other timers wholly replaced is still explained, but has no row in the CSV.

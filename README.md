@@ -115,7 +115,8 @@ every bill that it returns, in any time zone.
 - In every minute, a task has as many joined timers going as it had timers. None stops where another
   for its task starts, and where two overlap, the one that started later stops no later.
 - One is set aside just when step 2 above says so, by the practice's own limit and clock, and with
-  the right reason.
+  the right reason. One that needs confirming is kept only if a confirmed timer for its task started
+  when it did, and one stopped when it did.
 - A minute is in an entry just when one of the others was going in it. So those that are set aside
   bill nothing and take nothing. That's not always so of a timer as it was typed, if it overlaps
   another for its own task. NOTES.md has that case among its open questions.

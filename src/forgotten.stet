@@ -31,16 +31,6 @@ fn doubt_about(span: Span, local: Zone, longest: Size) -> Doubt? {
   if is_overnight(span, local) { :overnight } else { none }
 }
 
-// Confirming one timer doesn't vouch for a forgotten one that follows it without a gap.
-fn is_vouched_for(session: Session, confirmed: [Run]) -> Bool {
-  confirmed.any(run => {
-    run.start <= session.span.start
-      and run.stop is some(stop)
-      and session.span.stop <= stop
-      and run.task == session.task
-  })
-}
-
 // This goes up by one each night, once the minute of 4 AM is over.
 spec fn nights_before(local: Zone, minute: Minute) -> Int {
   (calendar.clock_seconds(local, minute) - 4 * 3600 - 60).floor_div(86_400)
@@ -49,11 +39,7 @@ spec fn nights_before(local: Zone, minute: Minute) -> Int {
 // The rule for setting a run aside, as README.md gives it. It shares nothing with the code above.
 pub spec fn expected_doubt(run: Run, confirmed: [Run], local: Zone, longest: Int) -> Doubt? {
   stop = run.stop else return :never_stopped
-  is_confirmed = any cover in confirmed {
-    cover.task == run.task and cover.start <= run.start and cover.stop is some(end) and stop <= end
-  }
-
-  if is_confirmed { return none }
+  if confirmed.has(run) { return none }
   if stop - run.start > longest { return :too_long }
   is_going_at_four = nights_before(local, run.start) < nights_before(local, stop)
   if stop - run.start > 4 * 60 and is_going_at_four { :overnight } else { none }
@@ -96,12 +82,8 @@ pub fn sift(all: [Run], confirmed: [Run], local: Zone, longest: Size) -> Sifted 
   // Only a run that ended is billed, and a long one only if it's confirmed.
   claim every session in result.sessions {
     all.any(run => is_same(session, run))
-      and (session.span.stop - session.span.start <= longest or confirmed.any(run => {
-        run.task == session.task
-          and run.start <= session.span.start
-          and run.stop is some(stop)
-          and session.span.stop <= stop
-      }))
+      and (session.span.stop - session.span.start <= longest
+        or confirmed.any(run => is_same(session, run)))
   }
 
   claim follows_rule(result.set_aside, all, confirmed, local, longest)
@@ -116,6 +98,8 @@ pub fn sift(all: [Run], confirmed: [Run], local: Zone, longest: Size) -> Sifted 
     if item.run.stop is some(stop) { stop - item.run.start > min(longest, 4 * 60) }
   }
 
+  // Confirming a timer vouches for it alone, and not for one that follows it or lies inside it.
+  vouched_for = Set.of(confirmed)
   var sessions = List<Session>(), set_aside = List<SetAside>()
   for run in all {
     invariant every session in sessions {
@@ -130,8 +114,7 @@ pub fn sift(all: [Run], confirmed: [Run], local: Zone, longest: Size) -> Sifted 
     }
 
     session = Session { task: run.task, span: Span { start: run.start, stop } }
-    if doubt_about(session.span, local, longest) is some(doubt)
-        and not is_vouched_for(session, confirmed) {
+    if doubt_about(session.span, local, longest) is some(doubt) and not vouched_for.has(run) {
       set_aside.push(SetAside { run, doubt })
     } else {
       sessions.push(session)

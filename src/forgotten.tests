@@ -32,11 +32,12 @@ test "the night is local" {
   expect doubt(run(at(9), at(14)), local: chicago()) == :overnight
 }
 
-test "a long run is kept if confirmed timers of its task cover all of it" {
+test "a long run is kept if the confirmed timers of its task make just that run" {
   long = run(at(9), at(20))
   expect doubt(long, [long]) is none
   expect doubt(long, [run(at(9), at(19))]) == :too_long
   expect doubt(long, [run(at(10), at(20))]) == :too_long
+  expect doubt(long, [run(at(8), at(21))]) == :too_long
   expect doubt(long, [run(at(9), none)]) == :too_long
   expect doubt(long, [Run { ..long, task: research }]) == :too_long
 }

@@ -41,30 +41,36 @@ fn counts(all: [Timer], task: Task, first: Int) -> List<Int> {
 }
 
 // A run is a longest stretch in which a task has at least one timer going, or at least two, and so
-// on. Returns the runs to bill, and those to set aside.
+// on.
+fn runs_of(all: [Timer], task: Task, first: Int) -> List<Going> {
+  var runs = List<Going>()
+  going = counts(all, task, first)
+  for level in 1..=(going.max() else 0) {
+    for start in 0..horizon {
+      if going[start] < level or (start > 0 and going[start - 1] >= level) { continue }
+      stop = start + (going[start..].find_where(n => n < level) else (horizon - start))
+      runs.push(Going { task, start, stop })
+    }
+  }
+
+  runs
+}
+
+// Returns the runs to bill, and those to set aside.
 fn model_runs(all: [Timer], days: Days, longest: Int) -> (List<Going>, List<(Going, Doubt)>) {
   var kept = List<Going>(), set_aside = List<(Going, Doubt)>()
   for task in Set.of(all.map(timer => timer.task)) {
-    going = counts(all, task, days.first)
-    vouched = counts(all.filter(timer => timer.is_confirmed), task, days.first)
-    for level in 1..=(going.max() else 0) {
-      for start in 0..horizon {
-        if going[start] < level or (start > 0 and going[start - 1] >= level) { continue }
-        stop = start + (going[start..].find_where(n => n < level) else (horizon - start))
-        run = Going { task, start, stop }
-        has_night = days.walls[start..stop].any(wall => wall.clock == 240)
-
-        // Confirmed timers that go on for ever from here vouch for nothing.
-        is_vouched = vouched[start..stop].min() != vouched[start..].min()
-        if stop == never_ends {
-          set_aside.push((run, :never_stopped))
-        } else if not is_vouched and stop - start > longest {
-          set_aside.push((run, :too_long))
-        } else if not is_vouched and has_night and stop - start > 240 {
-          set_aside.push((run, :overnight))
-        } else {
-          kept.push(run)
-        }
+    vouched = runs_of(all.filter(timer => timer.is_confirmed), task, days.first)
+    for run in runs_of(all, task, days.first) {
+      has_night = days.walls[run.start..run.stop].any(wall => wall.clock == 240)
+      if run.stop == never_ends {
+        set_aside.push((run, :never_stopped))
+      } else if not vouched.has(run) and run.stop - run.start > longest {
+        set_aside.push((run, :too_long))
+      } else if not vouched.has(run) and has_night and run.stop - run.start > 240 {
+        set_aside.push((run, :overnight))
+      } else {
+        kept.push(run)
       }
     }
   }
