@@ -86,6 +86,17 @@ test "each timer that's set aside is announced, with the reason and what to do" 
   ]
 }
 
+test "a warning says so if some of a set-aside timer's minutes still counted for its task" {
+  expect warnings_for([timer(drafting, at(9), at(23)), timer(drafting, at(17), none)]) == [
+    "A timer was set aside and is not billed. It is work for Acme on Merger, drafting. "
+      + "Counting any restarts, "
+      + "it ran from 9 AM on Monday, January 4, 2027, and was never stopped. Give it a stop time. "
+      + "This task had another timer going too, so 6 hours of that time still counted, "
+      + "starting at 5 PM on Monday, January 4, 2027. "
+      + "Either timer may have been left running, so check both.",
+  ]
+}
+
 test "a tie is announced" {
   expect warnings_for([timer(research, at(9), at(10)), timer(drafting, at(9), at(10))]) == [
     "On Monday, January 4, 2027, two timers started together and stopped together. "
