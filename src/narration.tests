@@ -2,7 +2,7 @@ import ./billing { Practice }
 import ./samples { at, chicago, drafting, research, timer }
 import ./sheets { DrawnPractice, Sheet, practice_of, timers_of }
 import ./terms { Terms }
-import ./timers { Timer }
+import ./timers { Minute, Timer }
 
 const riding = Task { ..drafting, activity: :travel, description: "train" }
 const plain = Terms { rate: 300 }
@@ -155,6 +155,31 @@ test "whatever the bill, each set-aside timer and each tie is announced" (
 
   ties = bill.entries.sum(entry => entry.tally.losses.count((loss, _) => loss.reason == :tied))
   expect spoken.count("two timers started together") == ties
+}
+
+test "whatever the bill, a warning owns up to just the minutes that still counted" (
+  sheet: Sheet,
+  drawn: DrawnPractice,
+) {
+  practice = practice_of(drawn)
+  bill = billing.bill(practice, timers_of(sheet, drawn.place))
+  said = warnings(bill, practice.zone)
+  for index, item in bill.set_aside {
+    var counted = List<Minute>()
+    for entry in bill.entries.filter(each => each.tally.task == item.run.task) {
+      for span in entry.tally.spans {
+        for minute in span.start..span.stop { counted.push(minute) }
+      }
+    }
+
+    counted.retain(minute => item.run.start <= minute < (item.run.stop else (minute + 1)))
+    if counted.min() is some(first) {
+      expect said[index].contains("so {duration(counted.size)} of that time still counted,")
+      expect said[index].contains("starting at {words.time_and_date_at(practice.zone, first)}.")
+    } else {
+      expect not said[index].contains("still counted")
+    }
+  }
 }
 
 test "whatever the bill, each fee is spoken, and the totals add them up" (
