@@ -1,6 +1,17 @@
 # Notes
 
 ## Open questions
+- **Should time be billed when it lies inside a forgotten timer for the same task?** Rules 4 and 7 pull
+  apart here. But for a restart, two timers that overlap are the same as two with their stops swapped,
+  so each stop is taken to end the latest start, and the shared minutes are billed.
+  - That's right for an honest hour on Tuesday, inside a timer that's been on since Monday.
+  - It's wrong for two forgotten timers. One from 9 AM to 11 PM and one left on from 5 PM bill 6 hours.
+  - It's also wrong for drafting from 9 to 11 with a second timer left on from 9:30. That holds back an
+    honest half hour, and the drafting interrupts anything that began between 9 and 9:30.
+
+  She's told how much still counted, and to check both timers. The alternative is to set the shared
+  minutes aside too. Then no forgotten time is ever billed, but Tuesday's hour is held back, and goes to
+  any timer that it interrupted, until she corrects Monday's.
 - **Does rounding count as billing a minute twice?** Three minutes for one client and three for
   another can each round up to six, so twelve are billed in six real minutes. We read the rule as
   being about real minutes, and let each client's terms round them. Each entry says what rounding
@@ -11,12 +22,6 @@
 - **When does a timer seem to have been left running?** We chose 8 hours, which can be changed, and
   the 4 AM rule, which can't. A restart mustn't raise the bill, so an honest morning that's followed
   without a gap by a forgotten timer for the same task is set aside with it.
-- **What if a forgotten timer overlaps an honest one for the same task?** Then rules 4 and 7 pull
-  apart. Drafting from 9 to 11 with a second timer left on from 9:30 is, but for a restart at 11, the
-  same as one left on from 9 with an honest one from 9:30 to 11. We keep rule 4, so both bill 9:30 to
-  11 and set aside a timer from 9. In the first case that holds back an honest half hour, and the
-  drafting now counts as interrupting anything that began between 9 and 9:30. She hears of the
-  set-aside timer, and correcting it puts the bill right.
 - **Do holidays count as after hours?** For now they're ordinary days.
 
 ## Rules that must always hold
@@ -27,7 +32,8 @@
 5. A day's scraps of one task are rounded once, by less than one increment.
 6. No client is billed beyond its daily cap.
 7. A timer that seems to have been left running bills nothing, takes nothing from other timers, and
-   is always announced. She can confirm a long one, to have it billed.
+   is always announced. She can confirm a long one, to have it billed. The first open question has the
+   one exception, which is announced too.
 
 ## Other rules
 - A task is a client, a matter, an activity and a description. The timers file matches names without

@@ -5,8 +5,9 @@
 import zone { Zone }
 import ./billing { Bill, Entry }
 import ./forgotten { SetAside }
+import ./runs { Run }
 import ./tally { Loss, Tally }
-import ./timers { Activity, Task }
+import ./timers { Activity, Span, Task }
 import ./words { duration, money, sentence }
 
 table activity_name(activity: Activity) -> Str {
@@ -101,6 +102,31 @@ fn set_aside_warning(item: SetAside, local: Zone) -> Text {
   "{opening} {ran} That is {duration(stop - run.start)} {how}. {advice}"
 }
 
+// Each task's real minutes, in order.
+fn spans_by_task(entries: [Entry]) -> Map<Task, List<Span>> {
+  var found = Map<Task, List<Span>>()
+  for entry in entries {
+    found.get_or_insert(entry.tally.task, []).extend(entry.tally.spans)
+  }
+
+  for _, edit spans in found { spans.sort_by(span => span.start) }
+  found
+}
+
+// Where a task's timers overlap, the runs keep no trace of which stop was whose. So the minutes
+// that a set-aside run shares with another may be honest work, or may have been forgotten twice.
+fn overlap_warning(run: Run, counted: Map<Task, List<Span>>, local: Zone) -> Text? {
+  spans = try counted.get(run.task)
+  later = spans[spans.partition_point(span => span.stop <= run.start)..]
+  end = run.stop else (try later.last()).stop
+  during = later[..later.partition_point(span => span.start < end)]
+  first = max((try during.first()).start, run.start)
+  minutes = during.sum(span => min(span.stop, end) - max(span.start, run.start))
+  "This task had another timer going too, so {duration(minutes)} of that time still counted, "
+    + "starting at {words.time_and_date_at(local, first)}. "
+    + "Either timer may have been left running, so check both."
+}
+
 fn tie_warning(loser: Tally, winner: Task, minutes: Int) -> Text {
   [
     "On {words.date(loser.date)}, two timers started together and stopped together.",
@@ -112,7 +138,16 @@ fn tie_warning(loser: Tally, winner: Task, minutes: Int) -> Text {
 
 // Returns a paragraph for each guess that the lawyer should check before she sends the bill.
 pub fn warnings(bill: Bill, local: Zone) -> List<Text> {
-  var found = bill.set_aside.map(item => set_aside_warning(item, local))
+  counted = spans_by_task(bill.entries)
+  var found = bill.set_aside.map(item => {
+    warning = set_aside_warning(item, local)
+    if overlap_warning(item.run, counted, local) is some(more) {
+      "{warning} {more}"
+    } else {
+      warning
+    }
+  })
+
   for entry in bill.entries {
     for loss, minutes in entry.tally.losses {
       if loss.reason == :tied { found.push(tie_warning(entry.tally, loss.to, minutes)) }
