@@ -32,6 +32,13 @@ fn mistake_in(kind: Str, line: BadLine) -> Failure {
   }
 }
 
+// Unlike `io.print_error`, this doesn't ignore a failure, since she has to hear of each guess.
+fn warn(warning: Str) {
+  if Stderr.write("{warning}\n") is :failed(_) {
+    fail Failure { exit_code: 3, message: "The things to check could not be written." }
+  }
+}
+
 fn run(options: Options) {
   terms_text = contents(options.terms, "terms")
   timers_text = contents(options.timers, "timers")
@@ -39,7 +46,7 @@ fn run(options: Options) {
   timers = timers_file.read(timers_text, practice) catch line { fail mistake_in("timers", line) }
   bill = billing.bill(practice, timers) catch _ { panic("the reader refuses an unknown client") }
   output = if options.csv {
-    for warning in narration.warnings(bill, practice.zone) { io.print_error(warning) }
+    for warning in narration.warnings(bill, practice.zone) { warn(warning) }
     entries_csv.write(bill.entries)
   } else {
     narration.read_aloud(bill, practice.zone)
