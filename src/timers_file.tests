@@ -32,6 +32,14 @@ test "timers are read, and names are matched without their capitals or spacing" 
     ]
 }
 
+test "a comment doesn't swallow the timer on the next line, however the line ends" {
+  ending = each("\r", "\u{2028}")
+  expect read(
+    "Date: 2027-01-04\n# morning{ending}9 AM to 10 AM; Acme; Merger; work; drafting",
+    practice(),
+  ) == [timer(drafting, at(9), at(10))]
+}
+
 test "a bad timer is refused, with its line" {
   line = each(
     "2 PM to 1 PM; Acme; Merger; work; drafting",
