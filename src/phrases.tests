@@ -8,6 +8,19 @@ test "lines are tidied and numbered, and blank lines and comments are skipped" {
   expect each_line("a\nb\u{1b}", (_, _) => {}) fails BadLine { number: 2, .. }
 }
 
+test "a comment ends at any white space that isn't a tab or a kind of space" {
+  for code in 0..=0xffff {
+    c = Char.of(u32(code)) else continue
+    var seen = List<Text>()
+    each_line("# note{c}timer", (number, line) => seen.push("{number} {line}")) catch _ {
+      expect c.is_unsafe_to_print() and not c.is_space()
+    }
+
+    is_break = c.is_space() and c != '\t' and unicode.category(c).label != "Zs"
+    expect seen == if is_break { ["2 timer"] } else { [] }
+  }
+}
+
 test "durations" {
   expect duration("1 Minute") == 1
   expect duration("0.25 hours") == 15
