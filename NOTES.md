@@ -61,6 +61,7 @@
   its start, or one that the clocks skipped or showed twice.
 - A stop at midnight ends that day. But midnight on a given date is that date's start, and "midnight
   to midnight" with no date is no time at all.
+- A line can end with any of Unicode's line breaks, such as a lone carriage return.
 - The first mistake in a file stops the command, and nothing is billed.
 - So that fees can't overflow, a rate can be up to a million dollars an hour, a percentage up to
   10,000 and an increment up to a day. Years run from 1 to 9998.

@@ -20,9 +20,14 @@ fn tidy(text: Str) -> Text {
   tidied
 }
 
+// Editors also begin a new line at these, though `Str.lines` doesn't.
+fn is_rare_line_end(c: Char) -> Bool {
+  c is '\r' | '\u{b}' | '\u{c}' | '\u{85}' | '\u{2028}' | '\u{2029}'
+}
+
 // Passes on each line and its number, tidied, apart from blank lines and those that begin with #.
 pub fn each_line(text: Str, handle: fn(Int, Str) fails Mistake) {
-  for index, line in text.lines() {
+  for index, line in text.lines().flat_map(part => unicode.split_where(part, is_rare_line_end)) {
     {
       tidied = tidy(line)
       if not tidied.is_empty() and not tidied.starts_with("#") { handle(index + 1, tidied) }
