@@ -1,3 +1,4 @@
+import tzdata
 import ./calendar
 import ./phrases { BadLine }
 import ./samples { at, chicago, drafting, research, timer, utc_minute }
@@ -91,11 +92,28 @@ test "a time that didn't happen exactly once isn't guessed at" {
   expect in_chicago("2027-11-08", "the second 1:30 AM onward") fails BadLine { .. }
 }
 
-test "midnight ends the day, unless it has a date or the timer also starts then" {
+test "midnight ends the day, unless it has a date" {
   expect in_chicago("2027-01-04", each("11 PM to midnight", "11 PM to midnight on 2027-01-05"))
     == [timer(drafting, at(29), at(30))]
   expect in_chicago("2027-01-04", "11 PM to midnight on 2027-01-04") fails BadLine { .. }
-  expect in_chicago("2027-01-04", "midnight to midnight") == [timer(drafting, at(6), at(6))]
+}
+
+test "midnight to midnight could be a whole day or no time, so it has to say which" {
+  expect in_chicago("2027-01-04", each("midnight to midnight", "00:00 to 00:00")) fails BadLine {
+    number: 2,
+    ..,
+  }
+
+  expect in_chicago("2027-01-04", "midnight to midnight on 2027-01-05")
+    == [timer(drafting, at(6), at(30))]
+  expect in_chicago("2027-01-04", "midnight to midnight on 2027-01-04")
+    == [timer(drafting, at(6), at(6))]
+
+  havana = practice(tzdata.load("America/Havana") else panic("that's a zone"))
+  expect read(
+    "Date: 2027-11-07\nthe first midnight to the second midnight; Acme; Merger; work; drafting",
+    havana,
+  ) == [timer(drafting, utc_minute("2027-11-07T04:00"), utc_minute("2027-11-07T05:00"))]
 }
 
 // Writes a timer with its times as they'd be read aloud.
