@@ -116,6 +116,20 @@ test "midnight to midnight could be a whole day or no time, so it has to say whi
   ) == [timer(drafting, utc_minute("2027-11-07T04:00"), utc_minute("2027-11-07T05:00"))]
 }
 
+test "two times with no date are both in that day, with a stop at midnight as its end" {
+  for from in 0..minutes_in_day by 30 {
+    for to in 30..=minutes_in_day by 30 {
+      times = "{words.clock(from)} to {words.clock(to)}"
+      found = in_chicago("2027-01-04", times) catch _ {
+        expect to < from or to - from == minutes_in_day
+        continue
+      }
+
+      expect found == [timer(drafting, at(6, from), at(6, to))]
+    }
+  }
+}
+
 // Writes a timer with its times as they'd be read aloud.
 fn typed(of: Timer, local: Zone) -> Text {
   ending = if of.stop is some(stop) {
