@@ -57,10 +57,9 @@
   only whole increments, so a cap of 100 minutes with increments of 15 allows 90.
 - Rounding to the nearest increment goes up from halfway. Each entry's fee is rounded to the nearest
   cent, and half a cent goes up. Money is always spoken as dollars.
-- A time is refused if it might be misread: "2:00" with no AM or PM, "10:00 to 11 PM", a stop before
-  its start, or one that the clocks skipped or showed twice.
-- A stop at midnight ends that day. But midnight on a given date is that date's start, and "midnight
-  to midnight" with no date is no time at all.
+- A time is refused if it might be misread: "2:00" with no AM or PM, "10:00 to 11 PM", "midnight to
+  midnight" with no date, a stop before its start, or one that the clocks skipped or showed twice.
+- A stop at midnight ends that day. But midnight on a given date is that date's start.
 - A line can end with any of Unicode's line breaks, such as a lone carriage return.
 - The first mistake in a file stops the command, and nothing is billed.
 - So that fees can't overflow, a rate can be up to a million dollars an hour, a percentage up to

@@ -65,8 +65,12 @@ fn read_times(text: Str, date: Date, local: Zone) -> (Minute, Minute?) {
   start = real_minute(local, date, start_clock, start_which)
   stop = if stop_date is some(given) {
     real_minute(local, read_date(given), stop_clock, stop_which)
+  } else if start_clock == 0 and stop_clock == 0 and stop_which is none {
+    fail refuse(
+      "That could be a whole day, or no time. Add the stop's date, like midnight on 2027-01-05."
+    )
   } else {
-    // A stop at midnight is at the end of the day.
+    // A stop at midnight is at the end of the day, unless the clocks went back to its start.
     is_day_end = stop_clock == 0 and start_clock > 0
     real_minute(local, date, if is_day_end { minutes_in_day } else { stop_clock }, stop_which)
   }
