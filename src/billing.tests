@@ -135,6 +135,12 @@ test "a tie goes to the first name, whatever its capitals" {
   expect summary(tied) == ["appeal 60 60", "Zoning 0 0"]
 }
 
+test "an accented letter ties as the plain one does, and only then comes after it" {
+  (first, second) = each(("Émile", "Zeller"), ("Émile", "Eve"), ("Emile", "Émile"))
+  tied = [second, first].map(name => timer(Task { ..drafting, description: name }, at(9), at(10)))
+  expect summary(tied) == ["{first} 60 60", "{second} 0 0"]
+}
+
 test "a tie goes by client, then by matter, and then by description" {
   (winner, loser) = each(
     (Task { ..drafting, matter: "Zoning", description: "zipping" }, research),
