@@ -40,7 +40,7 @@
   regard to capitals, and keeps the first spelling. The library compares them exactly.
 - Of timers that began in the same minute, the one that stopped first wins, and then a call beats desk
   work. Any tie that's left goes by alphabetical order of client, matter and description, and is
-  announced. That ignores capitals, and puts accented letters after z.
+  announced. That ignores capitals, and accents only count between names that are otherwise the same.
 - Work for the client that she's traveling for also replaces the travel.
 - Where timers for one task overlap, each stop ends the latest start. So their shared minutes are a
   timer of their own, which is billed even if the longer one around it is set aside.

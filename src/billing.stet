@@ -1,4 +1,5 @@
 // The library's main call, which turns timers into a bill.
+import text_search
 import time { Date }
 import unicode
 import zone { Zone }
@@ -171,9 +172,12 @@ proof fn runs_stand_for_timers(bill: Bill, all: [Run], timers: [Timer]) {
   claim bills_no_travel_during_work(bill, timers)
 }
 
-// Ignores capitals, so that how a task was typed can't decide a tie.
-fn alphabetical(task: Task) -> List<Text> {
-  [task.client, task.matter, task.description].map(name => unicode.name_key(name))
+// Ignores capitals, so that how a task was typed can't decide a tie. Accents only count between
+// names that are otherwise the same.
+fn alphabetical(task: Task) -> List<(Text, Text)> {
+  [task.client, task.matter, task.description].map(
+    name => (text_search.fold(name), unicode.name_key(name))
+  )
 }
 
 // Charges each tally in turn, out of what the earlier ones left of their client's cap for the day.
