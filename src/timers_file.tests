@@ -41,6 +41,16 @@ test "a comment doesn't swallow the timer on the next line, however the line end
   ) == [timer(drafting, at(9), at(10))]
 }
 
+fn with_clients(names: [Str]) -> Practice {
+  Practice { ..practice(), clients: Map.of(names, name => (Text(name), Terms { rate: 1 })) }
+}
+
+test "a name that could be either of two clients is refused" {
+  expect read("Date: 2027-01-04\n9 AM to 10 AM; Acme; Merger; work; drafting", with_clients([
+    "Acme", "ACME",
+  ])) fails BadLine { number: 2, .. }
+}
+
 test "a bad timer is refused, with its line" {
   line = each(
     "2 PM to 1 PM; Acme; Merger; work; drafting",
