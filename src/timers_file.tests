@@ -51,6 +51,31 @@ test "a name that could be either of two clients is refused" {
   ])) fails BadLine { number: 2, .. }
 }
 
+test "whoever the clients are, a timer goes to the only one that sounds like its name" (
+  picks: List<u8>,
+  typed_pick: u8,
+) {
+  // Each spelling is listed with how it sounds.
+  spellings: List<(Str, Int)> = [
+    ("Acme", 1),
+    ("ACME", 1),
+    ("acme", 1),
+    ("\u{c9}mile", 2),
+    ("E\u{301}mile", 2),
+    ("Emile", 3),
+  ]
+  clients = Set.of(picks.map(pick => Int(pick) % spellings.size)).map(index => spellings[index])
+  (name, sound) = spellings[Int(typed_pick) % spellings.size]
+  alike = clients.filter(client => client.1 == sound)
+  text = "Date: 2027-01-04\n9 AM to 10 AM; {name}; Merger; work; drafting"
+  own = with_clients(clients.map(client => client.0))
+  if alike is [only] {
+    expect read(text, own)[0].task.client == only.0
+  } else {
+    expect read(text, own) fails BadLine { number: 2, .. }
+  }
+}
+
 test "a bad timer is refused, with its line" {
   line = each(
     "2 PM to 1 PM; Acme; Merger; work; drafting",
