@@ -37,7 +37,8 @@
 
 ## Other rules
 - A task is a client, a matter, an activity and a description. The timers file matches names without
-  regard to capitals, and keeps the first spelling. The library compares them exactly.
+  regard to capitals, and keeps the first spelling. The library compares them exactly. If a caller
+  gives it two clients that differ only by capitals, the timers file can't name either.
 - Of timers that began in the same minute, the one that stopped first wins, and then a call beats desk
   work. Any tie that's left goes by alphabetical order of client, matter and description, and is
   announced. That ignores capitals, and accents only count between names that are otherwise the same.

@@ -96,11 +96,19 @@ fn usual_spelling(edit known: Spellings, name: Str) -> Text {
 }
 
 type Reader {
-  clients: Spellings,
+  clients: Map<Text, List<Text>>,  // A caller's practice may have several that sound alike.
   matters: Spellings = Map(),
   descriptions: Spellings = Map(),
   date: Date? = none,
   timers: List<Timer> = [],
+}
+
+fn Reader.client_named(self, name: Str) -> Text {
+  alike = @clients.get(unicode.name_key(name))
+    else fail refuse(words.sentence("The terms have no client named {name}"))
+  [only] =
+    alike else fail refuse(words.sentence("The terms have more than one client named {name}"))
+  only
 }
 
 fn Reader.add_line(edit self, line: Str, local: Zone) {
@@ -121,8 +129,7 @@ fn Reader.add_line(edit self, line: Str, local: Zone) {
 
   (start, stop) = read_times(times.lower_ascii(), date, local)
   task = Task {
-    client: @clients.get(unicode.name_key(client))
-      else fail refuse(words.sentence("The terms have no client named {client}")),
+    client: @client_named(client),
     matter: usual_spelling(edit @matters, matter),
     activity: Activity.from_name(activity.lower_ascii())
       else fail refuse("The activity can be work, call or travel."),
@@ -134,10 +141,7 @@ fn Reader.add_line(edit self, line: Str, local: Zone) {
 
 // Times are in the practice's zone, and every timer has to be for one of its clients.
 pub fn read(text: Str, practice: Practice) -> List<Timer> {
-  var reader = Reader {
-    clients: Map.of(practice.clients.keys(), name => (unicode.name_key(name), name)),
-  }
-
+  var reader = Reader { clients: practice.clients.keys().group_by(name => unicode.name_key(name)) }
   phrases.each_line(text, (_, line) => reader.add_line(line, practice.zone))
   reader.timers
 }
