@@ -69,10 +69,13 @@ NOTES.md has the finer rules, and the open questions.
 
 ## The library
 
-`billing.bill` takes a `Practice` and a list of `Timer`s, and returns the entries and the timers that
-it set aside. `narration.explain` gives one entry's sentences, `narration.warnings` what to check,
-and `narration.read_aloud` all of it. `terms_file.read` and `timers_file.read` read the two formats.
-None of them reads a file or a clock. This example is in src/demo.tests, with its imports.
+In your own project, run `stet add DIR firm/billable`, with this folder as DIR, and then
+`import firm/billable`. billable.stet lists all that it offers.
+
+`bill` takes a `Practice` and a list of `Timer`s, and returns the entries and the timers that it set
+aside. `explain` gives one entry's sentences, `warnings` what to check, and `read_aloud` all of it.
+`read_terms` and `read_timers` read the two formats, and `write_csv` writes the rows. None of them
+reads a file or a clock. This example is in src/demo.tests, with its imports.
 
 ```stet
 zone = tzdata.load("America/Chicago") else panic("that's a zone")
@@ -81,7 +84,7 @@ practice.clients["Acme"] = Terms { rate: 300 }
 practice.clients["Baker"] = Terms { rate: 240, increment: 15 }
 
 moment = time.parse("2027-01-04T09:00:00-06:00") else panic("that's a time")
-nine = timers.minute_at(moment) else panic("that's in range")
+nine = billable.minute_at(moment) else panic("that's in range")
 drafting = Task { client: "Acme", matter: "Merger", activity: :work, description: "drafting" }
 call = Task { client: "Baker", matter: "Lease", activity: :call, description: "landlord" }
 day = [
@@ -89,16 +92,16 @@ day = [
   Timer { task: call, start: nine + 20, stop: nine + 32 },
 ]
 
-bill = billing.bill(practice, day)
+bill = billable.bill(practice, day)
 expect bill.entries.map(entry => entry.charge.fee) == [240, 60]
-expect narration.explain(bill.entries[0], zone)
+expect billable.explain(bill.entries[0], zone)
   .has("It gave up 12 minutes to a call for Baker on Lease, landlord.")
 ```
 
 ## What's proved, and what's tested
 
-`billing.bill` is proved to refuse timers only if one's client has no terms. The rest is proved of
-every bill that it returns, in any time zone.
+`bill` passes its call on to `billing.bill` in src/, which is proved to refuse timers only if one's
+client has no terms. The rest is proved of every bill that it returns, in any time zone.
 
 **Of the timers as they were given:**
 

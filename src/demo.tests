@@ -1,10 +1,7 @@
 // README.md's example of calling the library.
+import billable { Practice, Task, Terms, Timer }
 import time
 import tzdata
-import ./billing { Practice }
-import ./narration
-import ./terms { Terms }
-import ./timers { Task, Timer }
 
 test "the library bills a call that interrupts drafting" {
   zone = tzdata.load("America/Chicago") else panic("that's a zone")
@@ -13,7 +10,7 @@ test "the library bills a call that interrupts drafting" {
   practice.clients["Baker"] = Terms { rate: 240, increment: 15 }
 
   moment = time.parse("2027-01-04T09:00:00-06:00") else panic("that's a time")
-  nine = timers.minute_at(moment) else panic("that's in range")
+  nine = billable.minute_at(moment) else panic("that's in range")
   drafting = Task { client: "Acme", matter: "Merger", activity: :work, description: "drafting" }
   call = Task { client: "Baker", matter: "Lease", activity: :call, description: "landlord" }
   day = [
@@ -21,8 +18,8 @@ test "the library bills a call that interrupts drafting" {
     Timer { task: call, start: nine + 20, stop: nine + 32 },
   ]
 
-  bill = billing.bill(practice, day)
+  bill = billable.bill(practice, day)
   expect bill.entries.map(entry => entry.charge.fee) == [240, 60]
-  expect narration.explain(bill.entries[0], zone)
+  expect billable.explain(bill.entries[0], zone)
     .has("It gave up 12 minutes to a call for Baker on Lease, landlord.")
 }

@@ -52,7 +52,7 @@ pub spec fn Tally.follows_calendar(self, local: Zone, clients: Map<Text, Terms>)
   if clients.get(@task.client) is some(agreed) { @agrees_with(local, agreed.office_hours) }
 }
 
-pub spec fn Tally.is_deserved(self, sessions: [Session]) -> Bool {
+spec fn Tally.is_deserved(self, sessions: [Session]) -> Bool {
   every minute: Minute {
     if @has(minute) { overlaps.deserves(@task, minute, sessions) }
   }

@@ -1,0 +1,82 @@
+// Untangles a lawyer's overlapping timers into billable entries, and explains them in sentences.
+//
+// This is all that other projects can import. The rules and their claims are in src/.
+pub module
+
+import zone { Zone }
+import ./src/billing
+import ./src/entries_csv
+import ./src/forgotten
+import ./src/narration
+import ./src/overlaps
+import ./src/phrases
+import ./src/runs
+import ./src/tally
+import ./src/terms
+import ./src/terms_file
+import ./src/timers
+import ./src/timers_file
+
+// The clients' terms.
+pub type Practice = billing.Practice
+pub type Terms = terms.Terms
+pub type Dollars = terms.Dollars
+pub type HourlyRate = terms.HourlyRate
+pub type Percent = terms.Percent
+pub type Increment = terms.Increment
+pub type Rounding = terms.Rounding
+pub type OfficeHours = terms.OfficeHours
+pub type MinuteOfDay = terms.MinuteOfDay
+
+// What she timed.
+pub type Timer = timers.Timer
+pub type Task = timers.Task
+pub type Activity = timers.Activity
+pub type Minute = timers.Minute
+
+// What a bill is made of.
+pub type Bill = billing.Bill
+pub type Entry = billing.Entry
+pub type Charge = terms.Charge
+pub type Minutes = terms.Minutes
+pub type Tally = tally.Tally
+pub type Span = timers.Span
+pub type Loss = tally.Loss
+pub type Reason = overlaps.Reason
+pub type SetAside = forgotten.SetAside
+pub type Run = runs.Run
+pub type Doubt = forgotten.Doubt
+
+// What can go wrong.
+pub type UnknownClient = billing.UnknownClient
+pub type BadLine = phrases.BadLine
+
+// Returns the minute that a moment falls in, or none outside the years 1 to 9998.
+pub fn minute_at(moment: Moment) -> Minute? { timers.minute_at(moment) }
+
+pub fn moment_of(minute: Minute) -> Moment { timers.moment_of(minute) }
+
+// Reads the text of a terms file.
+pub fn read_terms(text: Str) -> Practice fails BadLine { terms_file.read(text) }
+
+// Reads the text of a timers file, in the practice's zone.
+pub fn read_timers(text: Str, practice: Practice) -> List<Timer> fails BadLine {
+  timers_file.read(text, practice)
+}
+
+// Returns the entries, and the timers that were set aside. The timers can be in any order.
+pub fn bill(practice: Practice, all: [Timer]) -> Bill fails UnknownClient {
+  billing.bill(practice, all)
+}
+
+// Returns one entry's sentences. They can name other clients, so they aren't for an invoice.
+pub fn explain(entry: Entry, local: Zone) -> List<Text> { narration.explain(entry, local) }
+
+// Returns a paragraph for each guess that she should check before she sends the bill.
+pub fn warnings(of: Bill, local: Zone) -> List<Text> { narration.warnings(of, local) }
+
+// Returns the totals, then the warnings, and then each day's entries.
+pub fn read_aloud(of: Bill, local: Zone) -> Text { narration.read_aloud(of, local) }
+
+// Writes the entries that bill something as CSV. It has no warnings, so give her those as well.
+pub fn write_csv(entries: [Entry]) -> Text { entries_csv.write(entries) }
