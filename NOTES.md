@@ -12,6 +12,13 @@
   She's told how much still counted, and to check both timers. The alternative is to set the shared
   minutes aside too. Then no forgotten time is ever billed, but Tuesday's hour is held back, and goes to
   any timer that it interrupted, until she corrects Monday's.
+- **Are descriptions that only sound alike the same task?** Today they aren't. "Jo's will" with a
+  straight apostrophe, with a curly one, with a final period and with an invisible character are four
+  tasks, so four minutes of them bill 24, in entries that she can't tell apart by ear. The alternative
+  is to ignore punctuation, which could also join matters such as 1.12 and 11.2.
+- **Does a restart keep a timer's confirmation?** Today each part has to say "confirmed". If one
+  doesn't, all of it is set aside and announced, and a trip that it replaced is billed instead, which
+  can cost more. The alternative would let a confirmed timer vouch for a forgotten one after it.
 - **Does rounding count as billing a minute twice?** Three minutes for one client and three for
   another can each round up to six, so twelve are billed in six real minutes. We read the rule as
   being about real minutes, and let each client's terms round them. Each entry says what rounding
@@ -22,6 +29,13 @@
 - **When does a timer seem to have been left running?** We chose 8 hours, which can be changed, and
   the 4 AM rule, which can't. A restart mustn't raise the bill, so an honest morning that's followed
   without a gap by a forgotten timer for the same task is set aside with it.
+- **Is a timer of under a minute worth an increment?** Today one that starts and stops in the same
+  minute bills nothing, and isn't mentioned. It could be announced, or rounded up.
+- **Is "midnight on January 5" that day's start or its end?** We took its start, both typed and spoken.
+  If she means its end, a timer from 8 PM on the 4th bills 4 hours, where it should be set aside.
+- **Will the CSV be opened in a spreadsheet?** We assume that it may be, so a name that could run as a
+  formula, such as @Home, gets an apostrophe before it. A billing system would keep that apostrophe.
+  The alternative is to write names just as they are.
 - **Do holidays count as after hours?** For now they're ordinary days.
 
 ## Rules that must always hold
@@ -32,8 +46,8 @@
 5. A day's scraps of one task are rounded once, by less than one increment.
 6. No client is billed beyond its daily cap.
 7. A timer that seems to have been left running bills nothing, takes nothing from other timers, and
-   is always announced. She can confirm a long one, to have it billed. The first open question has the
-   one exception, which is announced too.
+   is always announced. She can confirm a long one, to have it billed. The open questions have the
+   exceptions, which all come from another timer for its own task.
 
 ## Other rules
 - A task is a client, a matter, an activity and a description. The timers file matches names without
@@ -47,20 +61,19 @@
   timer of their own, which is billed even if the longer one around it is set aside.
 - Confirming a timer vouches for that timer alone. Another long one for its task is still set aside,
   even if it lies inside the confirmed one, unless their times are just the same.
-- A timer that starts and stops in the same minute bills nothing, and isn't mentioned.
 - Work that crosses local midnight makes an entry for each day, and each is rounded.
 - A task that other timers wholly replaced is still explained, but has no row in the CSV.
 - Travel is billed at its own percentage at any hour, and counts toward the cap.
 - Time at 0 percent is left out before rounding, and uses none of the cap.
 - Minutes that rounding adds are at the ordinary rate, unless the whole entry is after hours or travel.
-  Rounding down and the cap remove after-hours minutes before ordinary ones.
+  Within an entry, rounding down and the cap remove after-hours minutes before ordinary ones.
 - The cap is used up by work and calls in the order in which they began, and then by travel. It leaves
   only whole increments, so a cap of 100 minutes with increments of 15 allows 90.
 - Rounding to the nearest increment goes up from halfway. Each entry's fee is rounded to the nearest
   cent, and half a cent goes up. Money is always spoken as dollars.
 - A time is refused if it might be misread: "2:00" with no AM or PM, "10:00 to 11 PM", "midnight to
   midnight" with no date, a stop before its start, or one that the clocks skipped or showed twice.
-- A stop at midnight ends that day. But midnight on a given date is that date's start.
+- A stop at midnight, with no date of its own, ends that day.
 - A line can end with any of Unicode's line breaks, such as a lone carriage return.
 - The first mistake in a file stops the command, and nothing is billed.
 - So that fees can't overflow, a rate can be up to a million dollars an hour, a percentage up to

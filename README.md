@@ -17,7 +17,7 @@ Explanations name other clients, so they're for your own ears. For a billing sys
 whose rows don't. Anything to check then goes to standard error.
 
 The exit code is 0 for a bill, even with things to check, 1 for a mistake in a file, 2 for a bad
-command line or a file that can't be read, and 3 if output was lost.
+command line or a file that can't be read, and 3 if output or a thing to check was lost.
 
 ## The terms file
 
@@ -144,8 +144,9 @@ These are only tested:
 
 - Which of two timers that began in the same minute wins, and which entry a cap cuts first.
 - The order of the entries, and what each one says it gave up to other tasks.
-- The sentences and their totals, including that each set-aside timer and each tie is announced.
-- The CSV, the two readers, the default terms and the exit codes.
+- The sentences and their totals, including that each set-aside timer and each tie is announced, and
+  that she's told of any minutes in a set-aside timer that still counted for its task.
+- The CSV, the two readers, the default terms, the exit codes, and that billable.stet passes calls on.
 
 Generated bills are compared with a separate model that goes a minute at a time. They vary the zone,
 the longest timer, the names and every term, on days with and without clock changes. Such bills are
