@@ -279,7 +279,7 @@ pub fn bill(practice: Practice, timers: [Timer]) -> Bill {
     )
   }
 
-  // Confirming one timer never lets a forgotten one through.
+  // A run that needs confirming is kept only if confirmed timers start it and stop it.
   claim if succeeds {
     keeps_only_confirmed(result, runs.join(timers), timers, practice)
   }

@@ -1,4 +1,4 @@
-// README.md's example of calling the library.
+// Calls the library as another project would. The first test is README.md's example.
 import billable { Practice, Task, Terms, Timer }
 import time
 import tzdata
@@ -22,4 +22,14 @@ test "the library bills a call that interrupts drafting" {
   expect bill.entries.map(entry => entry.charge.fee) == [240, 60]
   expect billable.explain(bill.entries[0], zone)
     .has("It gave up 12 minutes to a call for Baker on Lease, landlord.")
+}
+
+test "a caller can get the rows, what to check, and a set-aside timer's start" {
+  practice = billable.read_terms("Time zone: UTC\nClient: Acme\nRate: 300")
+  text = "Date: 2027-01-04\n9 AM to 10 AM; Acme; Will; work; a\n1 PM onward; Acme; Will; work; b"
+  bill = billable.bill(practice, billable.read_timers(text, practice))
+  expect billable.write_csv(bill.entries).lines()[1..]
+    == ["2027-01-04,Acme,Will,work,a,60,0,300.00"]
+  expect billable.warnings(bill, practice.zone).map(said => said.contains("Will, b.")) == [true]
+  expect time.parse("2027-01-04T13:00:00Z") == billable.moment_of(bill.set_aside[0].run.start)
 }
