@@ -84,3 +84,74 @@ test "with CSV, every thing to check is said, even if nothing is billed" with sc
     expect result.stderr.contains("Merger, a.") and result.stderr.contains("Lease, b.")
   })
 }
+
+const chicago_terms = """
+  Time zone: America/Chicago
+  Client: Acme
+  Rate: 300 dollars
+  Client: Baker
+  Rate: 240 dollars
+  Travel: 50 percent
+  """
+
+const csv_heading = "date,client,matter,activity,description,billed minutes,after-hours minutes,fee"
+
+// Runs the command on timers for Monday, January 4, 2027.
+fn run_day(timers: Str, terms: Str = chicago_terms, flags: Str = "") -> CommandResult {
+  write_file("terms", terms)
+  write_file("timers", "Date: 2027-01-04\n{timers}")
+  run_command("terms timers {flags}")
+}
+
+test "a task that's spelled four ways is rounded once" with scenarios {
+  with_example(() => {
+    result = run_day("""
+      9 AM to 9:01 AM; Acme; Estate; work; Jo's will
+      9:01 AM to 9:02 AM; Acme; Estate; work; Jo\u{2019}s will
+      9:02 AM to 9:03 AM; Acme; Estate; work; Jo's will.
+      9:03 AM to 9:04 AM; Acme; Estate; work; Jo's\u{200b} will
+      """)
+    expect result == CommandResult {
+      stdout: """
+        The total is 30 dollars, for 6 minutes.
+        Acme is billed 30 dollars, for 6 minutes.
+
+        Monday, January 4, 2027 has 1 entry.
+        Entry 1. This is work for Acme on Estate, Jo's will. It comes to 30 dollars, for 6 minutes. You spent 4 minutes, from 9 AM to 9:04 AM. Rounding to increments of 6 minutes added 2 minutes.
+
+        """,
+    }
+  })
+}
+
+test "the first spelling is kept, and a client's comes from the terms" with scenarios {
+  with_example(() => {
+    timers = """
+      9 AM to 9:02 AM; o\u{2019}neil inc; 1.12; work; re\u{ad}view
+      10 AM to 10:02 AM; O'Neil Inc.; 11.2; work; review
+      11 AM to 11:02 AM; O'Neil Inc.,; 1.12 .\u{2060}; work; Review?!
+      """
+    terms = "Time zone: America/Chicago\nClient: O'Neil Inc.\nRate: 300 dollars"
+    expect run_day(timers, terms, "--csv") == CommandResult {
+      stdout: "{csv_heading}\r\n"
+        + "2027-01-04,O'Neil Inc.,1.12,work,re\u{ad}view,6,0,30.00\r\n"
+        + "2027-01-04,O'Neil Inc.,11.2,work,re\u{ad}view,6,0,30.00\r\n",
+    }
+  })
+}
+
+test "terms for two clients that sound alike are refused" with scenarios {
+  with_example(() => {
+    terms = """
+      Time zone: America/Chicago
+      Client: Acme Inc
+      Rate: 300 dollars
+      Client: Acme Inc.
+      Rate: 200 dollars
+      """
+    expect run_day("9 AM to 10 AM; Acme Inc; Merger; work; drafting", terms) == CommandResult {
+      exit_code: 1,
+      stderr: "Line 4 of the terms file needs fixing. That client already has terms.\n",
+    }
+  })
+}
