@@ -1,0 +1,101 @@
+// Ways to spell a name that can't be heard, and tests that both files see through them.
+import ./phrases { BadLine }
+import ./terms_file
+import ./timers_file
+
+pub const invisibles: [Char; 8] = [
+  '\u{ad}', '\u{200b}', '\u{200c}', '\u{200d}', '\u{200e}', '\u{200f}', '\u{2060}', '\u{feff}',
+]
+
+const endings: [Char; 5] = ['.', ',', '?', '!', ' ']
+
+pub type Variation = capitals | curly_quotes | invisible_character | extra_space | ending
+
+// `which` picks a character, and `at` a place for it.
+pub data Change { variation: Variation, which: u8, at: u8 }
+
+pub fn respelled(name: Str, changes: [Change]) -> Text {
+  var chars = name.char_list()
+  for change in changes {
+    which = Int(change.which)
+    at = Int(change.at) % (chars.size + 1)
+    match change.variation {
+      :capitals => {
+        for edit c in chars[at..] { c = c.upper_ascii() }
+      }
+      :curly_quotes => {
+        for edit c in chars[at..] {
+          if c == '\'' {
+            c = if which % 2 == 0 { '\u{2018}' } else { '\u{2019}' }
+          }
+
+          if c == '"' {
+            c = if which % 2 == 0 { '\u{201c}' } else { '\u{201d}' }
+          }
+        }
+      }
+      :invisible_character => chars.insert(at, invisibles[which % invisibles.size])
+      :extra_space => chars.insert(chars[..at].find_last(' ') else 0, ' ')
+      :ending => chars.push(endings[which % endings.size])
+    }
+  }
+
+  chars.map(c => "{c}").join("")
+}
+
+// No two of these are the same name.
+const near_misses: List<Text> = [
+  "Jo's will",
+  "Jos will",
+  "Jo\"s will",
+  "Jo'swill",
+  "Jo's \"will\"",
+  "Jo's \"will.\"",
+  "Jo's, will",
+  "Jo's will:",
+  ".Jo's will",
+  "1.12",
+  "11.2",
+  "112",
+  "Rene",
+  "Rene\u{301}",
+]
+
+data Typed { pick: u8, changes: List<Change> }
+
+fn Typed.name(self) -> Text { near_misses[Int(@pick) % near_misses.size] }
+
+// The files keep a spelling as it was typed, but for extra spaces.
+fn Typed.kept(self) -> Text { respelled(@name(), @changes).words().list().join(" ") }
+
+fn terms_for(clients: [Text]) -> Text {
+  "Time zone: UTC\n" + clients.map(name => "Client: {name}\nRate: 300\n").join("")
+}
+
+test "however names are spelled, timers get the terms' client and the first of their spellings" (
+  in_terms: List<Change>,
+  lines: List<(Typed, Typed, Typed)>,
+) {
+  practice = terms_file.read(terms_for(near_misses.map(name => respelled(name, in_terms))))
+  text = lines.map(line => {
+    names = [line.0, line.1, line.2].map(typed => respelled(typed.name(), typed.changes))
+    "9 AM to 10 AM; {names[0]}; {names[1]}; work; {names[2]}\n"
+  })
+
+  timers = timers_file.read("Date: 2027-01-04\n{text.join("")}", practice)
+  var matters = Map<Text, Text>(), descriptions = Map<Text, Text>()
+  for index, (client, matter, description) in lines {
+    task = timers[index].task
+    expect task.client == Typed { ..client, changes: in_terms }.kept()
+    expect task.matter == matters.get_or_insert(matter.name(), matter.kept())
+    expect task.description == descriptions.get_or_insert(description.name(), description.kept())
+  }
+}
+
+test "however it's spelled, a client can't have terms twice" (first: Typed, again: List<Change>) {
+  clients = [respelled(first.name(), first.changes), respelled(first.name(), again)]
+  expect terms_file.read(terms_for(clients)) fails BadLine {
+    number: 4,
+    advice: "That client already has terms.",
+  }
+}
