@@ -12,10 +12,6 @@
   She's told how much still counted, and to check both timers. The alternative is to set the shared
   minutes aside too. Then no forgotten time is ever billed, but Tuesday's hour is held back, and goes to
   any timer that it interrupted, until she corrects Monday's.
-- **Are descriptions that only sound alike the same task?** Today they aren't. "Jo's will" with a
-  straight apostrophe, with a curly one, with a final period and with an invisible character are four
-  tasks, so four minutes of them bill 24, in entries that she can't tell apart by ear. The alternative
-  is to ignore punctuation, which could also join matters such as 1.12 and 11.2.
 - **Does a restart keep a timer's confirmation?** Today each part has to say "confirmed". If one
   doesn't, all of it is set aside and announced, and a trip that it replaced is billed instead, which
   can cost more. The alternative would let a confirmed timer vouch for a forgotten one after it.
@@ -50,9 +46,10 @@
    exceptions, which all come from another timer for its own task.
 
 ## Other rules
-- A task is a client, a matter, an activity and a description. The timers file matches names without
-  regard to capitals, and keeps the first spelling. The library compares them exactly. If a caller
-  gives it two clients that differ only by capitals, the timers file can't name either.
+- A task is a client, a matter, an activity and a description. The files match names as README.md
+  says, but tasks that are given straight to the library are compared exactly. If a caller gives it two
+  clients that the files would call the same, the timers file can't name either.
+- A name may be nothing but final punctuation, such as "?" or "...". All such names are the same.
 - Of timers that began in the same minute, the one that stopped first wins, and then a call beats desk
   work. Any tie that's left goes by alphabetical order of client, matter and description, and is
   announced. That ignores capitals, and accents only count between names that are otherwise the same.

@@ -19,6 +19,18 @@ whose rows don't. Anything to check then goes to standard error.
 The exit code is 0 for a bill, even with things to check, 1 for a mistake in a file, 2 for a bad
 command line or a file that can't be read, and 3 if output or a thing to check was lost.
 
+## Names
+
+In both files, two clients, matters or descriptions are the same if they differ only by:
+
+- capitals and extra spaces
+- curly or straight apostrophes and quotation marks
+- invisible characters: U+00AD, U+200B to U+200F, U+2060 and U+FEFF
+- periods, commas, question marks, exclamation marks and spaces at the end
+
+Other punctuation counts, so matters 1.12 and 11.2 differ. The first spelling is kept, and a client's
+comes from the terms. Terms for the same client twice are refused.
+
 ## The terms file
 
 In both files, capitals and extra spaces make no difference, and blank lines and lines that begin

@@ -1,6 +1,7 @@
 // What the terms file and the timers file share: lines, names, lengths of time and times of day.
 // They're written as they'd be spoken, and capitals and extra spaces make no difference.
 import unicode
+import ./names
 import ./terms { MinuteOfDay }
 
 // What's wrong with a phrase, and how to mend it, in whole sentences.
@@ -13,7 +14,7 @@ pub fn refuse(advice: Str) -> Mistake { Mistake { advice } }
 // Trims the text, and turns each run of spaces, of any kind, into one plain space.
 fn tidy(text: Str) -> Text {
   tidied = unicode.words(text).join(" ")
-  if tidied.chars.any(c => c.is_unsafe_to_print()) {
+  if tidied.chars.any(c => c.is_unsafe_to_print() and not names.is_invisible(c)) {
     fail refuse("It has a control character. Retype the line.")
   }
 

@@ -8,6 +8,13 @@ test "lines are tidied and numbered, and blank lines and comments are skipped" {
   expect each_line("a\nb\u{1b}", (_, _) => {}) fails BadLine { number: 2, .. }
 }
 
+test "the invisible direction marks are let through, but not those that reverse a line" {
+  var seen = List<Text>()
+  each_line("a\u{200e}b\u{200f}", (_, line) => seen.push(line))
+  expect seen == ["a\u{200e}b\u{200f}"]
+  expect each_line(each("a\u{202e}b", "a\u{2067}b"), (_, _) => {}) fails BadLine { number: 1, .. }
+}
+
 test "a comment ends at any white space that isn't a tab or a kind of space" {
   for code in 0..=0xffff {
     c = Char.of(u32(code)) else continue

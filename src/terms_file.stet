@@ -1,8 +1,8 @@
 // Reads the practice's settings and each client's terms, from lines such as "Increment: 6 minutes".
 import tzdata
-import unicode
 import zone { Zone }
 import ./billing { Practice, default_longest_timer }
+import ./names
 import ./phrases { BadLine, refuse }
 import ./terms { Dollars, HourlyRate, Increment, OfficeHours, Percent, Rounding, Terms }
 import ./words { day_names }
@@ -87,7 +87,7 @@ type Reader {
 
 fn Reader.begin_client(edit self, name: Str, line: Int) {
   if name.is_empty() or name.has(';') { fail refuse("A client needs a name, with no semicolon.") }
-  if not @name_keys.add(unicode.name_key(name)) { fail refuse("That client already has terms.") }
+  if not @name_keys.add(names.key(name)) { fail refuse("That client already has terms.") }
 
   // This rate is never used, since `read` refuses a client whose section doesn't give one.
   @clients[name] = Terms { rate: 0 }

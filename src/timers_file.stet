@@ -1,9 +1,9 @@
 // Reads timers, from lines such as "9 AM to 10:30 AM; Acme; Merger; work; drafting", each of which
 // comes after a line such as "Date: 2027-01-04".
 import time { Date }
-import unicode
 import zone { LocalTime, Zone }
 import ./billing { Practice }
+import ./names
 import ./phrases { refuse }
 import ./terms { MinuteOfDay, minutes_in_day }
 import ./timers { Activity, Minute, Task, Timer, minute_at }
@@ -84,7 +84,7 @@ fn read_times(text: Str, date: Date, local: Zone) -> (Minute, Minute?) {
   (start, stop)
 }
 
-// Capitals can't be heard, so names that differ only by those all get the first one's spelling.
+// Names that sound alike all get the first one's spelling.
 type Spellings = Map<Text, Text>
 
 fn usual_spelling(edit known: Spellings, name: Str) -> Text {
@@ -92,7 +92,7 @@ fn usual_spelling(edit known: Spellings, name: Str) -> Text {
     fail refuse("A timer needs both a matter and a description.")
   }
 
-  known.get_or_insert(unicode.name_key(name), name)
+  known.get_or_insert(names.key(name), name)
 }
 
 type Reader {
@@ -104,7 +104,7 @@ type Reader {
 }
 
 fn Reader.client_named(self, name: Str) -> Text {
-  alike = @clients.get(unicode.name_key(name))
+  alike = @clients.get(names.key(name))
     else fail refuse(words.sentence("The terms have no client named {name}"))
   [only] =
     alike else fail refuse(words.sentence("The terms have more than one client named {name}"))
@@ -141,7 +141,7 @@ fn Reader.add_line(edit self, line: Str, local: Zone) {
 
 // Times are in the practice's zone, and every timer has to be for one of its clients.
 pub fn read(text: Str, practice: Practice) -> List<Timer> {
-  var reader = Reader { clients: practice.clients.keys().group_by(name => unicode.name_key(name)) }
+  var reader = Reader { clients: practice.clients.keys().group_by(name => names.key(name)) }
   phrases.each_line(text, (_, line) => reader.add_line(line, practice.zone))
   reader.timers
 }

@@ -1,0 +1,29 @@
+// Says when two clients, matters or descriptions are the same.
+import unicode
+
+pub fn is_invisible(c: Char) -> Bool {
+  c is '\u{ad}' | '\u{200b}'..='\u{200f}' | '\u{2060}' | '\u{feff}'
+}
+
+table straightened(c: Char) -> Char {
+  '\u{2018}' or '\u{2019}' => '\''
+  '\u{201c}' or '\u{201d}' => '"'
+  else                     => c
+}
+
+// Two names have the same key if they differ only by what can't be heard: capitals, extra spaces,
+// curly quotes, invisible characters, and the punctuation that ends a phrase.
+pub fn key(name: Str) -> Text {
+  // Invisible characters go first, since one could part two spaces, or a letter and its accent.
+  var visible = ""
+  for c in name.chars {
+    if c.is_space() {
+      if not visible.ends_with(" ") { visible.push(' ') }
+    } else if not is_invisible(c) {
+      visible.push_char(straightened(c))
+    }
+  }
+
+  (heard, _) = unicode.split_suffix_where(visible, c => c is '.' | ',' | '?' | '!' | ' ')
+  unicode.name_key(heard)
+}
