@@ -152,6 +152,17 @@ test "a tie goes by client, then by matter, and then by description" {
     == [(winner, 60), (loser, 0)]
 }
 
+test "spelling doesn't decide which of two interrupted tasks a cap cuts" {
+  draft = Task { ..drafting, description: each("draft", "draft.", "dra\u{200b}ft") }
+  timers = [
+    timer(Task { ..drafting, activity: :call }, at(15), at(15, 30)),
+    timer(draft, at(15), at(17)),
+    timer(Task { ..drafting, description: "draft two" }, at(15), at(19)),
+  ]
+  capped = practice(Terms { rate: 300, daily_cap: 120, after_hours_percent: 200 })
+  expect bill(capped, timers).entries.map(entry => entry.charge.fee) == [150, 450, 0]
+}
+
 test "a minute is after hours by the office hours of the client that gets it" {
   early = OfficeHours { opens: 6 * 60, closes: 10 * 60, days: weekdays }
   result = bill(practice(Terms { rate: 300, office_hours: early }), [
