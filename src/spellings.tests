@@ -1,20 +1,25 @@
-// Ways to spell a name that can't be heard, and tests that both files see through them.
+// Ways to spell a name that can't be heard, and tests that they make no difference.
+import arrays
+import ./billing
+import ./names
+import ./narration
 import ./phrases { BadLine }
 import ./terms_file
 import ./timers_file
+import ./words
 
-pub const invisibles: [Char; 8] = [
+const invisibles: [Char; 8] = [
   '\u{ad}', '\u{200b}', '\u{200c}', '\u{200d}', '\u{200e}', '\u{200f}', '\u{2060}', '\u{feff}',
 ]
 
 const endings: [Char; 5] = ['.', ',', '?', '!', ' ']
 
-pub type Variation = capitals | curly_quotes | invisible_character | extra_space | ending
+type Variation = capitals | curly_quotes | invisible_character | extra_space | ending
 
 // `which` picks a character, and `at` a place for it.
-pub data Change { variation: Variation, which: u8, at: u8 }
+data Change { variation: Variation, which: u8, at: u8 }
 
-pub fn respelled(name: Str, changes: [Change]) -> Text {
+fn respelled(name: Str, changes: [Change]) -> Text {
   var chars = name.char_list()
   for change in changes {
     which = Int(change.which)
@@ -78,8 +83,8 @@ test "however names are spelled, timers get the terms' client and the first of t
 ) {
   practice = terms_file.read(terms_for(near_misses.map(name => respelled(name, in_terms))))
   text = lines.map(line => {
-    names = [line.0, line.1, line.2].map(typed => respelled(typed.name(), typed.changes))
-    "9 AM to 10 AM; {names[0]}; {names[1]}; work; {names[2]}\n"
+    parts = [line.0, line.1, line.2].map(typed => respelled(typed.name(), typed.changes))
+    "9 AM to 10 AM; {parts[0]}; {parts[1]}; work; {parts[2]}\n"
   })
 
   timers = timers_file.read("Date: 2027-01-04\n{text.join("")}", practice)
@@ -98,4 +103,53 @@ test "however it's spelled, a client can't have terms twice" (first: Typed, agai
     number: 4,
     advice: "That client already has terms.",
   }
+}
+
+// Each task has a timer from 4 PM, so that they all begin together, and compete for the cap.
+const tasks: [(Str, Str); 4] = [
+  ("Estate", "Jo's will"),
+  ("Estate", "Jo's will two"),
+  ("Estate", "Joan"),
+  ("Estate tax", "Joan"),
+]
+
+data Line {
+  length: u8,
+  is_call: Bool,
+  client: List<Change>,
+  matter: List<Change>,
+  description: List<Change>,
+}
+
+// Returns the minutes and the fee of each task, or none if a tie is announced.
+fn billed(lines: [Line; 4], cap: u8) -> Map<Text, Text>? {
+  terms = terms_for(["O'Neil"]) + "Daily cap: {cap} minutes\nAfter hours: 200 percent"
+  var text = "Date: 2027-01-04\n"
+  for index, line in lines {
+    parts: List<Text> = [
+      "4 PM to {words.clock(16 * 60 + 10 * index + line.length + 1)}",
+      respelled("O'Neil", line.client),
+      respelled(tasks[index].0, line.matter),
+      if line.is_call { "call" } else { "work" },
+      respelled(tasks[index].1, line.description),
+    ]
+    text.add("{parts.join("; ")}\n")
+  }
+
+  practice = terms_file.read(terms)
+  bill = billing.bill(practice, timers_file.read(text, practice))
+  if narration.read_aloud(bill, practice.zone).contains("By alphabetical order") { return none }
+  Map.of(bill.entries, entry => {
+    task = entry.tally.task
+    spans = entry.tally.spans.map(span => (span.start, span.stop))
+    (
+      "{names.key(task.matter)}; {names.key(task.description)}",
+      "{spans} {entry.charge.billed.total()} {entry.charge.fee.text()}",
+    )
+  })
+}
+
+test "spelling changes no minutes or money, unless a tie is announced" (lines: [Line; 4], cap: u8) {
+  plain = arrays.map(lines, line => Line { ..line, client: [], matter: [], description: [] })
+  expect billed(lines, cap) == billed(plain, cap)
 }
