@@ -44,6 +44,8 @@
 7. A timer that seems to have been left running bills nothing, takes nothing from other timers, and
    is always announced. She can confirm a long one, to have it billed. The open questions have the
    exceptions, which all come from another timer for its own task.
+8. Spelling a name in any of the ways that README.md lists never changes the minutes or money billed,
+   unless it settles an announced tie.
 
 ## Other rules
 - A task is a client, a matter, an activity and a description. The files match names as README.md
@@ -65,7 +67,8 @@
 - Minutes that rounding adds are at the ordinary rate, unless the whole entry is after hours or travel.
   Within an entry, rounding down and the cap remove after-hours minutes before ordinary ones.
 - The cap is used up by work and calls in the order in which they began, and then by travel. It leaves
-  only whole increments, so a cap of 100 minutes with increments of 15 allows 90.
+  only whole increments, so a cap of 100 minutes with increments of 15 allows 90. Of tasks that began
+  together, the one that got that minute is first. The rest go alphabetically, by how their names sound.
 - Rounding to the nearest increment goes up from halfway. Each entry's fee is rounded to the nearest
   cent, and half a cent goes up. Money is always spoken as dollars.
 - A time is refused if it might be misread: "2:00" with no AM or PM, "10:00 to 11 PM", "midnight to

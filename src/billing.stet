@@ -1,9 +1,8 @@
 // The library's main call, which turns timers into a bill.
-import text_search
 import time { Date }
-import unicode
 import zone { Zone }
 import ./forgotten { SetAside }
+import ./names
 import ./overlaps
 import ./runs { Run }
 import ./tally { Tally }
@@ -172,14 +171,6 @@ proof fn runs_stand_for_timers(bill: Bill, all: [Run], timers: [Timer]) {
   claim bills_no_travel_during_work(bill, timers)
 }
 
-// Ignores capitals, so that how a task was typed can't decide a tie. Accents only count between
-// names that are otherwise the same.
-fn alphabetical(task: Task) -> List<(Text, Text)> {
-  [task.client, task.matter, task.description].map(
-    name => (text_search.fold(name), unicode.name_key(name))
-  )
-}
-
 // Charges each tally in turn, out of what the earlier ones left of their client's cap for the day.
 fn charge_in_order(tallies: [Tally], clients: Map<Text, Terms>) -> List<Entry> {
   claim result.size == tallies.size
@@ -239,7 +230,8 @@ fn bill_runs(practice: Practice, all: [Run], confirmed: [Run]) -> Bill {
   claim bills_kept_minutes(result, all)
   claim is_awarded_fairly(result, all)
 
-  ordered = all.sorted_by(run => (run.start, alphabetical(run.task)))
+  // This order decides which entry a cap cuts, and that isn't announced, so spelling mustn't count.
+  ordered = all.sorted_by(run => (run.start, names.by_sound(run.task)))
   sifted = forgotten.sift(ordered, confirmed, practice.zone, practice.longest_timer)
   prove every task: Task {
     every minute: Minute {

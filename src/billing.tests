@@ -141,6 +141,21 @@ test "an accented letter ties as the plain one does, and only then comes after i
   expect summary(tied) == ["{first} 60 60", "{second} 0 0"]
 }
 
+test "a tie goes by the names as they're spelled" {
+  tied = ["draft.", "draft two"].map(
+    name => timer(Task { ..drafting, description: name }, at(9), at(10))
+  )
+  expect summary(tied) == ["draft two 60 60", "draft. 0 0"]
+}
+
+test "tasks that are given straight to the library are compared exactly" {
+  scraps = [
+    timer(drafting, at(9), at(9, 1)),
+    timer(Task { ..drafting, description: "drafting." }, at(9, 1), at(9, 2)),
+  ]
+  expect summary(scraps) == ["drafting 1 6", "drafting. 1 6"]
+}
+
 test "a tie goes by client, then by matter, and then by description" {
   (winner, loser) = each(
     (Task { ..drafting, matter: "Zoning", description: "zipping" }, research),

@@ -1,5 +1,7 @@
-// Says when two clients, matters or descriptions are the same.
+// Says when two clients, matters or descriptions are the same, and how they're ordered.
+import text_search
 import unicode
+import ./timers { Task }
 
 pub fn is_invisible(c: Char) -> Bool {
   c is '\u{ad}' | '\u{200b}'..='\u{200f}' | '\u{2060}' | '\u{feff}'
@@ -26,4 +28,20 @@ pub fn key(name: Str) -> Text {
 
   (heard, _) = unicode.split_suffix_where(visible, c => c is '.' | ',' | '?' | '!' | ' ')
   unicode.name_key(heard)
+}
+
+// The order for ties. It ignores capitals, and accents only count between names that are otherwise
+// the same.
+pub fn alphabetical(task: Task) -> List<(Text, Text)> {
+  [task.client, task.matter, task.description].map(
+    name => (text_search.fold(name), unicode.name_key(name))
+  )
+}
+
+// Like `alphabetical`, but the same for every spelling of the task's names.
+pub fn by_sound(task: Task) -> List<(Text, Text)> {
+  [task.client, task.matter, task.description].map(name => {
+    heard = key(name)
+    (text_search.fold(heard), heard)
+  })
 }

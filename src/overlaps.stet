@@ -1,4 +1,5 @@
 // Gives each minute to one of the sessions that were running in it.
+import ./names { alphabetical }
 import ./timers { Minute, Span, Task }
 
 // A run that ended, and that's to be billed.
@@ -15,6 +16,11 @@ pub data Stretch { span: Span, winner: Size, running: List<Size> }
 // is the interruption, or else the one that ended first, or else the call.
 fn Session.rank(self) -> (Bool, Int, Int, Bool) {
   (@task.activity != :travel, @span.start, -@span.stop, @task.activity == :call)
+}
+
+fn Session.beats(self, other: Session) -> Bool {
+  if @rank() != other.rank() { return @rank() > other.rank() }
+  @task != other.task and alphabetical(@task) < alphabetical(other.task)
 }
 
 pub fn reason_for_losing(loser: Session, winner: Session) -> Reason {
@@ -60,8 +66,7 @@ pub spec fn gives_way(task: Task, start: Int, to: Task, its_start: Int) -> Bool 
   }
 }
 
-// Returns the stretches in order of time. The sessions have to be in order of their starts, and a
-// tie goes to the one that's listed first.
+// Returns the stretches in order of time. The sessions have to be in order of their starts.
 pub fn award(sessions: [Session]) -> List<Stretch> {
   require every i in 1..sessions.size { sessions[i - 1].span.start <= sessions[i].span.start }
 
@@ -103,7 +108,7 @@ pub fn award(sessions: [Session]) -> List<Stretch> {
       invariant running.has(winner) and now < stop <= sessions[winner].span.stop
       invariant every seen in running[..at] { sessions[seen].rank() <= sessions[winner].rank() }
 
-      if sessions[index].rank() > sessions[winner].rank() { winner = index }
+      if sessions[index].beats(sessions[winner]) { winner = index }
       stop = min(stop, sessions[index].span.stop)
     }
 

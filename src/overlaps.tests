@@ -33,10 +33,11 @@ test "work replaces travel, whichever began first" {
   expect reason_for_losing(session(riding, 9, 12), session(research, 10, 11)) == :replaced_travel
 }
 
-test "of two that began together, the shorter wins, then a call, then the first listed" {
+test "of two that began together, the shorter wins, then a call, then the first by name" {
   expect winners([session(phoning, 9, 11), session(drafting, 9, 10)]) == [(9, 10, 1), (10, 11, 0)]
   expect winners([session(drafting, 9, 10), session(phoning, 9, 10)]) == [(9, 10, 1)]
   expect winners([session(drafting, 9, 10), session(research, 9, 10)]) == [(9, 10, 0)]
+  expect winners([session(research, 9, 10), session(drafting, 9, 10)]) == [(9, 10, 1)]
   expect reason_for_losing(session(drafting, 9, 10), session(phoning, 9, 10)) == :interrupted
   expect reason_for_losing(session(research, 9, 10), session(drafting, 9, 10)) == :tied
 }
