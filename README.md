@@ -77,7 +77,12 @@ second 1:30 AM".
    last is the interruption, and gets it.
 4. A task's minutes for the day are added up and rounded once, and then the daily cap applies.
 
-NOTES.md has the finer rules, and the open questions.
+Setting a timer aside has one limit: time that it shares with another timer for the same task is
+billed. That's right for an honest hour on Tuesday, inside a timer that's been on since Monday. But two
+forgotten timers can bill it too: one from 9 AM to 11 PM and one left on from 5 PM bill 6 hours. The
+warning says how much still counted, and to check both timers.
+
+NOTES.md has the finer rules.
 
 ## The library
 
@@ -134,7 +139,7 @@ client has no terms. The rest is proved of every bill that it returns, in any ti
   when it did, and one stopped when it did.
 - A minute is in an entry just when one of the others was going in it. So those that are set aside
   bill nothing and take nothing. That's not always so of a timer as it was typed, if it overlaps
-  another for its own task. NOTES.md has that case among its open questions.
+  another for its own task. That's the limit under "How timers become entries".
 - Work and calls get a minute before travel, and otherwise no timer that began later is passed over.
 
 **Of the entries:**

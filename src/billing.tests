@@ -103,7 +103,7 @@ test "a forgotten timer for a task of its own changes no entry" (
   expect after.set_aside.size == before.set_aside.size + 1
 }
 
-// This is an open question in NOTES.md. A restart at 11 turns either sheet into the same timers.
+// README.md gives this limit. A restart at 11 turns either sheet into the same timers.
 test "where a forgotten timer overlaps one for its own task, their shared minutes are billed" {
   (first_stop, second_stop) = each<(Minute?, Minute?)>((at(11), none), (none, at(11)))
   timers = [
