@@ -82,6 +82,14 @@ billed. That's right for an honest hour on Tuesday, inside a timer that's been o
 forgotten timers can bill it too: one from 9 AM to 11 PM and one left on from 5 PM bill 6 hours. The
 warning says how much still counted, and to check both timers.
 
+## Things to check
+
+You're told of these, in this order:
+
+1. Each timer that was set aside.
+2. Each tie that alphabetical order settled.
+3. Each trip that began while a work timer was already running. The work is still billed in its place.
+
 NOTES.md has the finer rules.
 
 ## The library
@@ -89,8 +97,8 @@ NOTES.md has the finer rules.
 In your own project, run `stet add DIR firm/billable`, with this folder as DIR, and then
 `import firm/billable`. billable.stet lists all that it offers.
 
-`bill` takes a `Practice` and a list of `Timer`s, and returns the entries and the timers that it set
-aside. `explain` gives one entry's sentences, `warnings` what to check, and `read_aloud` all of it.
+`bill` takes a `Practice` and a list of `Timer`s, and returns the entries and the timers that you should
+check. `explain` gives one entry's sentences, `warnings` what to check, and `read_aloud` all of it.
 `read_terms` and `read_timers` read the two formats, and `write_csv` writes the rows. None of them
 reads a file or a clock. This example is in src/demo.tests, with its imports.
 

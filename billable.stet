@@ -16,6 +16,7 @@ import ./src/terms
 import ./src/terms_file
 import ./src/timers
 import ./src/timers_file
+import ./src/trips
 
 // The clients' terms.
 pub type Practice = billing.Practice
@@ -46,6 +47,7 @@ pub type Reason = overlaps.Reason
 pub type SetAside = forgotten.SetAside
 pub type Run = runs.Run
 pub type Doubt = forgotten.Doubt
+pub type LeftOn = trips.LeftOn
 
 // What can go wrong.
 pub type UnknownClient = billing.UnknownClient
@@ -64,7 +66,7 @@ pub fn read_timers(text: Str, practice: Practice) -> List<Timer> fails BadLine {
   timers_file.read(text, practice)
 }
 
-// Returns the entries, and the timers that were set aside. The timers can be in any order.
+// Returns the entries, and the timers that she should check. The timers can be in any order.
 pub fn bill(practice: Practice, all: [Timer]) -> Bill fails UnknownClient {
   billing.bill(practice, all)
 }

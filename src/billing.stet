@@ -8,6 +8,7 @@ import ./runs { Run }
 import ./tally { Tally }
 import ./terms { Charge, Terms }
 import ./timers { Minute, Task, Timer }
+import ./trips { LeftOn }
 
 pub const default_longest_timer = 8 * 60
 
@@ -21,7 +22,7 @@ pub data Practice {
 pub data Entry { tally: Tally, terms: Terms, charge: Charge }
 
 // The entries are in order of date, and then of when they began.
-pub data Bill { entries: List<Entry>, set_aside: List<SetAside> }
+pub data Bill { entries: List<Entry>, set_aside: List<SetAside>, left_on: List<LeftOn> = [] }
 
 pub data UnknownClient { name: Text }
 
@@ -247,7 +248,7 @@ fn bill_runs(practice: Practice, all: [Run], confirmed: [Run]) -> Bill {
   tallies.sort_by(each => each.task.activity == :travel)
   var entries = charge_in_order(tallies, practice.clients)
   entries.sort_by(entry => (entry.tally.date, entry.tally.began))
-  Bill { entries, set_aside: sifted.set_aside }
+  Bill { entries, set_aside: sifted.set_aside, left_on: trips.left_on(sifted.sessions) }
 }
 
 // The timers can be in any order. Names are compared exactly.

@@ -86,6 +86,22 @@ test "a forgotten timer takes nothing from others, until it's confirmed" {
     == ["train 60 60", "research 720 720"]
 }
 
+test "a trip is only flagged once restarts are joined, and never for a set-aside timer" {
+  left_on = bill(
+    practice(),
+    each(
+      [
+        timer(riding, at(9), at(11)),
+        timer(research, at(10), at(12)),
+        timer(riding, at(11), at(13)),
+      ],
+      [timer(research, at(9), at(20)), timer(riding, at(10), at(11)), timer(reading, at(9), none)],
+      [timer(research, at(9), at(12)), timer(riding, at(10), none), timer(riding, at(11), at(22))],
+    ),
+  ).left_on
+  expect left_on == []
+}
+
 test "a forgotten timer for a task of its own changes no entry" (
   sheet: Sheet,
   drawn: DrawnPractice,

@@ -65,9 +65,11 @@ test "CSV has the entries that bill something, and what to check is still said" 
     expect run_command("--csv terms day") == CommandResult {
       stdout: "date,client,matter,activity,description,billed minutes,after-hours minutes,fee\r\n"
         + "2027-01-04,Baker,Lease,work,\"reading, noting\",60,20,280.00\r\n",
-      stderr: "A timer was set aside and is not billed. It is work for Baker on Lease, research. "
-        + "Counting any restarts, "
-        + "it ran from 8 PM on Monday, January 4, 2027, and was never stopped. Give it a stop time.\n",
+      stderr: """
+        A timer was set aside and is not billed. It is work for Baker on Lease, research. Counting any restarts, it ran from 8 PM on Monday, January 4, 2027, and was never stopped. Give it a stop time.
+        A work timer was already running when a trip began, and may have been left on. The trip is travel for Acme on Merger, taxi. It began at 4:40 PM on Monday, January 4, 2027. The timer is work for Baker on Lease, reading, noting. If you had stopped working, correct its stop time.
+
+        """,
     }
   })
 }
@@ -152,6 +154,56 @@ test "terms for two clients that sound alike are refused" with scenarios {
     expect run_day("9 AM to 10 AM; Acme Inc; Merger; work; drafting", terms) == CommandResult {
       exit_code: 1,
       stderr: "Line 4 of the terms file needs fixing. That client already has terms.\n",
+    }
+  })
+}
+
+test "a desk timer that's left on during a trip is billed, and announced" with scenarios {
+  with_example(() => {
+    result = run_day("""
+      1 PM to 2 PM; Acme; Merger; work; drafting
+      2 PM to 6 PM; Acme; Merger; work; drafting
+      2 PM to 5 PM; Baker; Lease; travel; drive to court
+      """)
+    expect result == CommandResult {
+      stdout: """
+        The total is 1,500 dollars, for 5 hours.
+        Acme is billed 1,500 dollars, for 5 hours.
+        Baker is billed 0 dollars, for 0 minutes.
+
+        You have 1 thing to check.
+        A work timer was already running when a trip began, and may have been left on. The trip is travel for Baker on Lease, drive to court. It began at 2 PM on Monday, January 4, 2027. The timer is work for Acme on Merger, drafting. If you had stopped working, correct its stop time.
+
+        Monday, January 4, 2027 has 2 entries.
+        Entry 1. This is work for Acme on Merger, drafting. It comes to 1,500 dollars, for 5 hours. You spent 5 hours, from 1 PM to 6 PM.
+        Entry 2. This is travel for Baker on Lease, drive to court. Nothing is billed. All of its time went to other tasks. Of the trip, 3 hours counted instead as work for Acme on Merger, drafting.
+
+        """,
+    }
+  })
+}
+
+test "a call, or work that ends or begins with the trip, isn't announced" with scenarios {
+  with_example(() => {
+    result = run_day("""
+      9 AM to 10 AM; Acme; Merger; work; drafting
+      9:48 AM to 10:12 AM; Acme; Merger; call; the bank
+      10 AM to noon; Baker; Lease; travel; train
+      10 AM to 10:30 AM; Acme; Merger; work; reading
+      """)
+    expect result == CommandResult {
+      stdout: """
+        The total is 630 dollars, for 3 hours.
+        Acme is billed 450 dollars, for 1 hour and 30 minutes.
+        Baker is billed 180 dollars, for 1 hour and 30 minutes.
+
+        Monday, January 4, 2027 has 4 entries.
+        Entry 1. This is work for Acme on Merger, drafting. It comes to 240 dollars, for 48 minutes. You spent 48 minutes, from 9 AM to 9:48 AM. It gave up 12 minutes to a call for Acme on Merger, the bank.
+        Entry 2. This is a call for Acme on Merger, the bank. It comes to 60 dollars, for 12 minutes. You spent 12 minutes, from 9:48 AM to 10 AM. It gave up 12 minutes to work for Acme on Merger, reading.
+        Entry 3. This is work for Acme on Merger, reading. It comes to 150 dollars, for 30 minutes. You spent 30 minutes, from 10 AM to 10:30 AM.
+        Entry 4. This is travel for Baker on Lease, train. It comes to 180 dollars, for 1 hour and 30 minutes. You spent 1 hour and 30 minutes, from 10:30 AM to noon. Of the trip, 30 minutes counted instead as work for Acme on Merger, reading. It bills 1 hour and 30 minutes of travel at 50 percent of your rate.
+
+        """,
     }
   })
 }

@@ -7,6 +7,7 @@ import ./samples { utc_minute }
 import ./sheets { DrawnPractice, Place, Sheet, practice_of, timers_of }
 import ./terms { Terms }
 import ./timers { Task, Timer, moment_of }
+import ./trips { LeftOn }
 
 // The model's times are minutes from the start of its place's two days.
 const horizon = 2 * 1440
@@ -170,6 +171,18 @@ fn model_charges(edit outcomes: Outcomes, days: Days, practice: Practice) {
   }
 }
 
+fn model_left_on(kept: [Going], first: Int) -> List<LeftOn> {
+  var found = List<LeftOn>()
+  for trip in kept.sorted_by(run => (run.start, names(run.task))) {
+    if trip.task.activity != :travel { continue }
+    desk = kept.filter(run => run.task.activity == :work and run.start < trip.start < run.stop)
+    work = desk.first_where(run => not desk.any(other => beats(other, run))) else continue
+    found.push_unique(LeftOn { trip: trip.task, start: first + trip.start, work: work.task })
+  }
+
+  found
+}
+
 fn outcomes_in(bill: Bill, first: Int) -> Outcomes {
   var actual = Outcomes()
   for entry in bill.entries {
@@ -214,6 +227,7 @@ test "a bill matches the model" (sheet: Sheet, drawn: DrawnPractice) {
   actual = set_aside_in(bill, days.first)
   expect actual.size == set_aside.size
   expect actual.all(item => actual.count(x => x == item) == set_aside.count(x => x == item))
+  expect bill.left_on == model_left_on(kept, days.first)
 }
 
 test "restarting timers and reordering them changes nothing" (

@@ -8,6 +8,7 @@ import ./forgotten { SetAside }
 import ./runs { Run }
 import ./tally { Loss, Tally }
 import ./timers { Activity, Span, Task }
+import ./trips { LeftOn }
 import ./words { duration, money, sentence }
 
 table activity_name(activity: Activity) -> Str {
@@ -136,6 +137,16 @@ fn tie_warning(loser: Tally, winner: Task, minutes: Int) -> Text {
   ].join(" ")
 }
 
+fn left_on_warning(item: LeftOn, local: Zone) -> Text {
+  [
+    "A work timer was already running when a trip began, and may have been left on.",
+    sentence("The trip is {task_name(item.trip)}"),
+    "It began at {words.time_and_date_at(local, item.start)}.",
+    sentence("The timer is {task_name(item.work)}"),
+    "If you had stopped working, correct its stop time.",
+  ].join(" ")
+}
+
 // Returns a paragraph for each guess that the lawyer should check before she sends the bill.
 pub fn warnings(bill: Bill, local: Zone) -> List<Text> {
   counted = spans_by_task(bill.entries)
@@ -154,6 +165,7 @@ pub fn warnings(bill: Bill, local: Zone) -> List<Text> {
     }
   }
 
+  for item in bill.left_on { found.push(left_on_warning(item, local)) }
   found
 }
 

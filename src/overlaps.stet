@@ -18,7 +18,7 @@ fn Session.rank(self) -> (Bool, Int, Int, Bool) {
   (@task.activity != :travel, @span.start, -@span.stop, @task.activity == :call)
 }
 
-fn Session.beats(self, other: Session) -> Bool {
+pub fn Session.beats(self, other: Session) -> Bool {
   if @rank() != other.rank() { return @rank() > other.rank() }
   @task != other.task and alphabetical(@task) < alphabetical(other.task)
 }
