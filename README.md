@@ -89,6 +89,8 @@ You're told of these, in this order:
 1. Each timer that was set aside.
 2. Each tie that alphabetical order settled.
 3. Each trip that began while a work timer was already running. The work is still billed in its place.
+4. Each timer that started and stopped in the same minute, and so bills nothing. You aren't told if a
+   longer timer for its task starts at, runs through or stops at that time.
 
 NOTES.md has the finer rules.
 

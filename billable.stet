@@ -7,6 +7,7 @@ import zone { Zone }
 import ./src/billing
 import ./src/entries_csv
 import ./src/forgotten
+import ./src/instants
 import ./src/narration
 import ./src/overlaps
 import ./src/phrases
@@ -48,6 +49,7 @@ pub type SetAside = forgotten.SetAside
 pub type Run = runs.Run
 pub type Doubt = forgotten.Doubt
 pub type LeftOn = trips.LeftOn
+pub type Instant = instants.Instant
 
 // What can go wrong.
 pub type UnknownClient = billing.UnknownClient

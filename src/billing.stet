@@ -2,6 +2,7 @@
 import time { Date }
 import zone { Zone }
 import ./forgotten { SetAside }
+import ./instants { Instant }
 import ./names
 import ./overlaps
 import ./runs { Run }
@@ -22,7 +23,12 @@ pub data Practice {
 pub data Entry { tally: Tally, terms: Terms, charge: Charge }
 
 // The entries are in order of date, and then of when they began.
-pub data Bill { entries: List<Entry>, set_aside: List<SetAside>, left_on: List<LeftOn> = [] }
+pub data Bill {
+  entries: List<Entry>,
+  set_aside: List<SetAside>,
+  left_on: List<LeftOn> = [],    // Trips that began while a work timer was running.
+  instants: List<Instant> = [],  // Timers of under a minute, which no longer timer accounts for.
+}
 
 pub data UnknownClient { name: Text }
 
@@ -317,7 +323,7 @@ pub fn bill(practice: Practice, timers: [Timer]) -> Bill {
   all = runs.join(timers)
   made = bill_runs(practice, all, runs.join(timers.filter(timer => timer.is_confirmed)))
   proof runs_stand_for_timers(made, all, timers)
-  made
+  Bill { ..made, instants: instants.lone(timers) }
 }
 
 // Stopping and restarting a timer without a gap leaves the whole bill as it was. `after` is

@@ -33,3 +33,19 @@ test "a caller can get the rows, what to check, and a set-aside timer's start" {
   expect billable.warnings(bill, practice.zone).map(said => said.contains("Will, b.")) == [true]
   expect time.parse("2027-01-04T13:00:00Z") == billable.moment_of(bill.set_aside[0].run.start)
 }
+
+test "a caller is told of a desk timer left on during a trip, and of a timer of under a minute" {
+  practice = billable.read_terms("Time zone: UTC\nClient: Acme\nRate: 300")
+  text = """
+    Date: 2027-01-04
+    9 AM to 11 AM; Acme; Will; work; drafting
+    10 AM to 11 AM; Acme; Will; travel; taxi
+    noon to noon; Acme; Will; call; voicemail
+    """
+  bill = billable.bill(practice, billable.read_timers(text, practice))
+  left_on: billable.LeftOn = bill.left_on[0]
+  instant: billable.Instant = bill.instants[0]
+  expect [left_on.trip, left_on.work, instant.task].map(task => task.description)
+    == ["taxi", "drafting", "voicemail"]
+  expect billable.warnings(bill, practice.zone).size == 2
+}

@@ -207,3 +207,72 @@ test "a call, or work that ends or begins with the trip, isn't announced" with s
     }
   })
 }
+
+test "a timer of under a minute is announced once" with scenarios {
+  with_example(() => {
+    result = run_day("""
+      9 AM to 9 AM; Acme; Merger; call; voicemail
+      9 AM to 9 AM; Acme; Merger; call; voicemail
+      """)
+    expect result == CommandResult {
+      stdout: """
+        There is nothing to bill.
+
+        You have 1 thing to check.
+        A timer started and stopped in the same minute, and is not billed. It is a call for Acme on Merger, voicemail. It was at 9 AM on Monday, January 4, 2027. To bill it, give it a later stop time.
+
+        """,
+    }
+  })
+}
+
+test "set-aside timers are announced first, then trips, and then timers of under a minute"
+    with scenarios {
+  with_example(() => {
+    result = run_day("""
+      8 AM to 8 AM; Baker; Lease; call; voicemail
+      9 AM to 11 AM; Acme; Merger; work; drafting
+      9:30 AM to 10:30 AM; Baker; Lease; work; notice
+      9:45 AM onward; Acme; Audit; work; research
+      10 AM to noon; Baker; Lease; travel; taxi
+      """)
+    expect result == CommandResult {
+      stdout: """
+        The total is 660 dollars, for 3 hours.
+        Acme is billed 300 dollars, for 1 hour.
+        Baker is billed 360 dollars, for 2 hours.
+
+        You have 3 things to check.
+        A timer was set aside and is not billed. It is work for Acme on Audit, research. Counting any restarts, it ran from 9:45 AM on Monday, January 4, 2027, and was never stopped. Give it a stop time.
+        A work timer was already running when a trip began, and may have been left on. The trip is travel for Baker on Lease, taxi. It began at 10 AM on Monday, January 4, 2027. The timer is work for Baker on Lease, notice. If you had stopped working, correct its stop time.
+        A timer started and stopped in the same minute, and is not billed. It is a call for Baker on Lease, voicemail. It was at 8 AM on Monday, January 4, 2027. To bill it, give it a later stop time.
+
+        Monday, January 4, 2027 has 3 entries.
+        Entry 1. This is work for Acme on Merger, drafting. It comes to 300 dollars, for 1 hour. You spent 1 hour, in 2 parts between 9 AM and 11 AM. It gave up 1 hour to work for Baker on Lease, notice.
+        Entry 2. This is work for Baker on Lease, notice. It comes to 240 dollars, for 1 hour. You spent 1 hour, from 9:30 AM to 10:30 AM.
+        Entry 3. This is travel for Baker on Lease, taxi. It comes to 120 dollars, for 1 hour. You spent 1 hour, from 11 AM to noon. Of the trip, 30 minutes counted instead as work for Baker on Lease, notice. Of the trip, 30 minutes counted instead as work for Acme on Merger, drafting. It bills 1 hour of travel at 50 percent of your rate.
+
+        """,
+    }
+  })
+}
+
+test "with CSV, a timer of under a minute is announced unless its task was being timed"
+    with scenarios {
+  with_example(() => {
+    timers = """
+      9 AM to 9 AM; Acme; Merger; work; drafting
+      9 AM to 10 AM; Acme; Merger; work; drafting
+      9:30 AM to 9:30 AM; Acme; Merger; work; drafting
+      10 AM to 10 AM; Acme; Merger; work; drafting
+      9:30 AM to 9:30 AM; Baker; Lease; call; voicemail
+      """
+    expect run_day(timers, flags: "--csv") == CommandResult {
+      stdout: "{csv_heading}\r\n2027-01-04,Acme,Merger,work,drafting,60,0,300.00\r\n",
+      stderr: """
+        A timer started and stopped in the same minute, and is not billed. It is a call for Baker on Lease, voicemail. It was at 9:30 AM on Monday, January 4, 2027. To bill it, give it a later stop time.
+
+        """,
+    }
+  })
+}

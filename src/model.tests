@@ -2,6 +2,7 @@
 import time { Date }
 import ./billing { Bill, Practice }
 import ./forgotten { Doubt }
+import ./instants { Instant }
 import ./overlaps { Reason }
 import ./samples { utc_minute }
 import ./sheets { DrawnPractice, Place, Sheet, practice_of, timers_of }
@@ -183,6 +184,21 @@ fn model_left_on(kept: [Going], first: Int) -> List<LeftOn> {
   found
 }
 
+// A longer timer starts at, runs through or stops at a time if it has the minute before or after
+// it.
+fn model_instants(all: [Timer], first: Int) -> List<Instant> {
+  var found = List<Instant>()
+  for timer in all.sorted_by(each => (each.start, names(each.task), Int(each.task.activity))) {
+    if timer.stop != timer.start { continue }
+    minute = timer.start - first
+    if counts(all, timer.task, first)[max(minute - 1, 0)..minute + 1].sum() == 0 {
+      found.push_unique(Instant { task: timer.task, minute: timer.start })
+    }
+  }
+
+  found
+}
+
 fn outcomes_in(bill: Bill, first: Int) -> Outcomes {
   var actual = Outcomes()
   for entry in bill.entries {
@@ -228,6 +244,7 @@ test "a bill matches the model" (sheet: Sheet, drawn: DrawnPractice) {
   expect actual.size == set_aside.size
   expect actual.all(item => actual.count(x => x == item) == set_aside.count(x => x == item))
   expect bill.left_on == model_left_on(kept, days.first)
+  expect bill.instants == model_instants(all, days.first)
 }
 
 test "restarting timers and reordering them changes nothing" (

@@ -5,6 +5,7 @@
 import zone { Zone }
 import ./billing { Bill, Entry }
 import ./forgotten { SetAside }
+import ./instants { Instant }
 import ./runs { Run }
 import ./tally { Loss, Tally }
 import ./timers { Activity, Span, Task }
@@ -147,6 +148,15 @@ fn left_on_warning(item: LeftOn, local: Zone) -> Text {
   ].join(" ")
 }
 
+fn instant_warning(instant: Instant, local: Zone) -> Text {
+  [
+    "A timer started and stopped in the same minute, and is not billed.",
+    sentence("It is {task_name(instant.task)}"),
+    "It was at {words.time_and_date_at(local, instant.minute)}.",
+    "To bill it, give it a later stop time.",
+  ].join(" ")
+}
+
 // Returns a paragraph for each guess that the lawyer should check before she sends the bill.
 pub fn warnings(bill: Bill, local: Zone) -> List<Text> {
   counted = spans_by_task(bill.entries)
@@ -166,6 +176,7 @@ pub fn warnings(bill: Bill, local: Zone) -> List<Text> {
   }
 
   for item in bill.left_on { found.push(left_on_warning(item, local)) }
+  for instant in bill.instants { found.push(instant_warning(instant, local)) }
   found
 }
 

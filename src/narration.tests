@@ -106,6 +106,19 @@ test "a tie is announced" {
   ]
 }
 
+test "set-aside timers and ties come before trips and timers of under a minute" {
+  said = warnings_for([
+    timer(riding, at(7), at(7)),
+    timer(drafting, at(8), at(10)),
+    timer(riding, at(9), at(10)),
+    timer(drafting, at(11), at(12)),
+    timer(research, at(11), at(12)),
+    timer(research, at(13), none),
+  ])
+  expect said.map(warning => warning.first_bytes(15))
+    == ["A timer was set", "On Monday, Janu", "A work timer wa", "A timer started"]
+}
+
 expect read_aloud(bill_for([]), Zone.new_utc()) == "There is nothing to bill.\n"
 
 test "the totals come first, then what to check, and then each day" {
@@ -155,6 +168,29 @@ test "whatever the bill, each set-aside timer and each tie is announced" (
 
   ties = bill.entries.sum(entry => entry.tally.losses.count((loss, _) => loss.reason == :tied))
   expect spoken.count("two timers started together") == ties
+}
+
+test "whatever the bill, each flagged trip and timer of under a minute is announced" (
+  sheet: Sheet,
+  drawn: DrawnPractice,
+) {
+  practice = practice_of(drawn)
+  bill = billing.bill(practice, timers_of(sheet, drawn.place))
+  lines = read_aloud(bill, practice.zone).lines()
+  of_trips = lines.filter(line => line.starts_with("A work timer was already running"))
+  expect of_trips.size == bill.left_on.size
+  for index, item in bill.left_on {
+    began = words.time_and_date_at(practice.zone, item.start)
+    expect of_trips[index].contains("The trip is {task_name(item.trip)}. It began at {began}.")
+    expect of_trips[index].contains("The timer is {task_name(item.work)}.")
+  }
+
+  of_instants = lines.filter(line => line.starts_with("A timer started and stopped"))
+  expect of_instants.size == bill.instants.size
+  for index, instant in bill.instants {
+    moment = words.time_and_date_at(practice.zone, instant.minute)
+    expect of_instants[index].contains("It is {task_name(instant.task)}. It was at {moment}.")
+  }
 }
 
 test "whatever the bill, a warning owns up to just the minutes that still counted" (
