@@ -137,8 +137,10 @@ client has no terms. The rest is proved of every bill that it returns, in any ti
 - Each timed minute is in some entry, or else in a set-aside timer for the task that timed it.
 - A minute never counts as travel if work or a call was being timed in it, unless a timer for that
   work or call was set aside over that minute.
-- Stopping and restarting a timer without a gap leaves the whole bill exactly as it was, provided
-  that both parts have the same task, and both are confirmed or neither is.
+- Stopping and restarting a timer without a gap leaves the whole bill exactly as it was, with all that
+  it lists to check, provided that both parts have the same task, and both are confirmed or neither is.
+- A timer of under a minute is listed just when no longer timer for its task starts at, runs through or
+  stops at that time. Adding such a timer changes nothing else in the bill.
 
 **Of the timers once they're joined:**
 

@@ -293,6 +293,11 @@ pub fn bill(practice: Practice, timers: [Timer]) -> Bill {
   claim if succeeds { loses_no_minute(result, timers) }
   claim if succeeds { bills_no_travel_during_work(result, timers) }
 
+  // A timer of under a minute is listed just when no longer one for its task touches it.
+  claim if succeeds {
+    every instant: Instant { result.instants.has(instant) == instant.is_lone_in(timers) }
+  }
+
   // An entry's minutes fell on its date, and are after hours just when its client's terms say so.
   claim if succeeds {
     every entry in result.entries {
@@ -326,8 +331,9 @@ pub fn bill(practice: Practice, timers: [Timer]) -> Bill {
   Bill { ..made, instants: instants.lone(timers) }
 }
 
-// Stopping and restarting a timer without a gap leaves the whole bill as it was. `after` is
-// `before` in any order, but with `first` and `second` in place of `whole`.
+// Stopping and restarting a timer without a gap leaves the whole bill as it was, with all that's
+// to be checked. `after` is `before` in any order, but with `first` and `second` in place of
+// `whole`.
 pub proof fn restart_changes_nothing(
   practice: Practice,
   before: [Timer],
@@ -337,10 +343,30 @@ pub proof fn restart_changes_nothing(
   second: Timer,
 ) {
   require runs.is_split(whole, first, second)
-  require is_permutation(before + [first, second], after + [whole])
+  require before.has(whole) and is_permutation(before + [first, second], after + [whole])
   claim if bill(practice, before) returns original {
     if bill(practice, after) returns restarted { identical(restarted, original) }
   }
 
   runs.restart_leaves_no_trace(before, after, whole, first, second)
+  instants.restart_leaves_no_trace(before, after, whole, first, second)
+}
+
+// A timer of under a minute changes nothing but the list of those. `after` is `before` in any
+// order, with `extra` added.
+pub proof fn instant_changes_no_entry(
+  practice: Practice,
+  before: [Timer],
+  after: [Timer],
+  extra: Timer,
+) {
+  require extra.stop == extra.start and is_permutation(before + [extra], after)
+  claim if bill(practice, before) returns original {
+    if bill(practice, after) returns added {
+      identical(Bill { ..added, instants: original.instants }, original)
+    }
+  }
+
+  // To the runs, that's the same as splitting it into two of itself.
+  runs.restart_leaves_no_trace(before, after, extra, extra, extra)
 }
