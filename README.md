@@ -153,6 +153,8 @@ client has no terms. The rest is proved of every bill that it returns, in any ti
   bill nothing and take nothing. That's not always so of a timer as it was typed, if it overlaps
   another for its own task. That's the limit under "How timers become entries".
 - Work and calls get a minute before travel, and otherwise no timer that began later is passed over.
+- A trip is listed to check just when its first minute lies in a work timer that began earlier, and
+  neither is set aside. It names such a timer, and none of the others began later.
 
 **Of the entries:**
 
@@ -171,10 +173,12 @@ and arithmetic that aren't proved safe are checked at run time.
 
 These are only tested:
 
-- Which of two timers that began in the same minute wins, and which entry a cap cuts first.
+- Which names are the same, and that their spelling changes no minutes or money but by an announced tie.
+- Which of two timers that began in the same minute wins or is named for a trip, and which entry a cap
+  cuts first.
 - The order of the entries, and what each one says it gave up to other tasks.
-- The sentences and their totals, including that each set-aside timer and each tie is announced, and
-  that she's told of any minutes in a set-aside timer that still counted for its task.
+- The sentences and their totals, including that each thing to check is announced, once and in order,
+  and that she's told of any minutes in a set-aside timer that still counted for its task.
 - The CSV, the two readers, the default terms, the exit codes, and that billable.stet passes calls on.
 
 Generated bills are compared with a separate model that goes a minute at a time. They vary the zone,

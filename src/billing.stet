@@ -132,6 +132,39 @@ pub spec fn keeps_only_confirmed(
   }
 }
 
+spec fn was_at_desk(run: Run, minute: Int, set_aside: [SetAside]) -> Bool {
+  run.task.activity == :work and run.start < minute and is_kept_in(run, minute, set_aside)
+}
+
+spec fn is_kept_trip(run: Run, set_aside: [SetAside]) -> Bool {
+  run.task.activity == :travel and not forgotten.is_set_aside(run, set_aside)
+}
+
+// The trips that are listed are just those that began inside earlier work, and each names the work
+// that began last. Runs that are set aside play no part.
+pub spec fn lists_left_on(bill: Bill, all: [Run]) -> Bool {
+  (every trip in all {
+    if is_kept_trip(trip, bill.set_aside)
+        and all.any(work => was_at_desk(work, trip.start, bill.set_aside)) {
+      trips.is_listed(trip.task, trip.start, bill.left_on)
+    }
+  })
+    and every item in bill.left_on {
+      all.any(
+        trip => is_kept_trip(trip, bill.set_aside)
+          and trip.task == item.trip
+          and trip.start == item.start
+      )
+        and any work in all {
+          work.task == item.work
+            and was_at_desk(work, item.start, bill.set_aside)
+            and every other in all {
+              if was_at_desk(other, item.start, bill.set_aside) { other.start <= work.start }
+            }
+        }
+    }
+}
+
 // The next three are the harms to rule out. They speak of the timers as she gave them, and not of
 // runs that the code made from those.
 pub spec fn bills_only_timed_minutes(bill: Bill, timers: [Timer]) -> Bool {
@@ -236,6 +269,7 @@ fn bill_runs(practice: Practice, all: [Run], confirmed: [Run]) -> Bill {
   )
   claim bills_kept_minutes(result, all)
   claim is_awarded_fairly(result, all)
+  claim lists_left_on(result, all)
 
   // This order decides which entry a cap cuts, and that isn't announced, so spelling mustn't count.
   ordered = all.sorted_by(run => (run.start, names.by_sound(run.task)))
@@ -292,6 +326,9 @@ pub fn bill(practice: Practice, timers: [Timer]) -> Bill {
   claim if succeeds { bills_only_timed_minutes(result, timers) }
   claim if succeeds { loses_no_minute(result, timers) }
   claim if succeeds { bills_no_travel_during_work(result, timers) }
+
+  // A trip is listed just when it began while an earlier work timer was running.
+  claim if succeeds { lists_left_on(result, runs.join(timers)) }
 
   // A timer of under a minute is listed just when no longer one for its task touches it.
   claim if succeeds {
