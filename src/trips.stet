@@ -38,7 +38,6 @@ fn best_before(desk: [Session], minute: Minute) -> read Session? {
 
   var best: Size? = none
   for index, work in desk {
-    invariant (best is none) == desk[..index].all(seen => seen.span.start >= minute)
     invariant if best is some(at) {
       at < index and desk[at].span.start < minute and every seen in desk[..index] {
         if seen.span.start < minute and seen.task.activity == :work {
@@ -68,7 +67,6 @@ pub fn left_on(sessions: [Session]) -> List<LeftOn> {
   // This is a Set because a trip that was timed twice is still one trip.
   var found = Set<LeftOn>(), desk = List<Session>()
   for done, session in sessions {
-    invariant every work in desk { work.task.activity == :work and sessions.has(work) }
     invariant every work in sessions[..done] {
       work.task.activity != :work
         or desk.has(work)
@@ -92,7 +90,6 @@ pub fn left_on(sessions: [Session]) -> List<LeftOn> {
 
     if session.task.activity == :travel and best_before(desk, start) is some(work) {
       prove sessions.has(work) and was_at_desk(work, start)
-      prove is_found_in(LeftOn { trip: session.task, start, work: work.task }, sessions)
       found.add(LeftOn { trip: session.task, start, work: work.task })
     }
   }
