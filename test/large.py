@@ -23,6 +23,7 @@ def expect_minutes(lines, minutes):
     assert run.returncode == 0, run.stderr
     total = run.stdout.partition("\n")[0]
     assert total.startswith(f"The total is {minutes:,} dollars,"), total
+    return run.stdout
 
 
 DAYS = 5000
@@ -41,3 +42,15 @@ pile = ["Date: 2027-01-04"]
 for n in range(2000):
     pile.append(f"{clock(540 + n % 200)} to {clock(1000 - n % 201)}; C{n % CLIENTS}; M; work; task {n}")
 expect_minutes(pile, 460)
+
+# Each day has ten trips that begin during work, and twenty timers of under a minute for the work's
+# own task. Half of those are at the work's stop, and aren't announced.
+doubtful = []
+for day in range(DAYS):
+    doubtful.append(f"Date: {datetime.date(2020, 1, 1) + datetime.timedelta(day)}")
+    for start in range(8 * 60, 18 * 60, 60):
+        for first, last, activity in [(0, 20, "work"), (10, 30, "travel"), (20, 20, "work"), (40, 40, "work")]:
+            doubtful.append(f"{clock(start + first)} to {clock(start + last)}; C0; M; {activity}; task")
+spoken = expect_minutes(doubtful, DAYS * 10 * 30)
+assert spoken.count("A work timer was already running") == DAYS * 10
+assert spoken.count("A timer started and stopped in the same minute") == DAYS * 10
