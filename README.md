@@ -139,8 +139,8 @@ client has no terms. The rest is proved of every bill that it returns, in any ti
   work or call was set aside over that minute.
 - Stopping and restarting a timer without a gap leaves the whole bill exactly as it was, with all that
   it lists to check, provided that both parts have the same task, and both are confirmed or neither is.
-- A timer of under a minute is listed just when no longer timer for its task starts at, runs through or
-  stops at that time. Adding such a timer changes nothing else in the bill.
+- A timer of under a minute is left off the list to check just when a longer one for its task starts at,
+  runs through or stops at that time. Adding one changes nothing else in the bill.
 
 **Of the timers once they're joined:**
 

@@ -27,7 +27,7 @@ pub data Bill {
   entries: List<Entry>,
   set_aside: List<SetAside>,
   left_on: List<LeftOn> = [],    // Trips that began while a work timer was running.
-  instants: List<Instant> = [],  // Timers of under a minute, which no longer timer accounts for.
+  instants: List<Instant> = [],  // Timers of under a minute that stand alone.
 }
 
 pub data UnknownClient { name: Text }
@@ -330,7 +330,7 @@ pub fn bill(practice: Practice, timers: [Timer]) -> Bill {
   // A trip is listed just when it began while an earlier work timer was running.
   claim if succeeds { lists_left_on(result, runs.join(timers)) }
 
-  // A timer of under a minute is listed just when no longer one for its task touches it.
+  // A timer of under a minute is left out just when a longer one for its task touches it.
   claim if succeeds {
     every instant: Instant { result.instants.has(instant) == instant.is_lone_in(timers) }
   }

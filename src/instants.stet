@@ -6,7 +6,7 @@ import ./timers { Minute, Task, Timer }
 
 pub data Instant { task: Task, minute: Minute }
 
-// A timer for its task started and stopped in its minute, and no longer one touches that time.
+// A timer for its task started and stopped in its minute, and none that's longer touches that time.
 pub spec fn Instant.is_lone_in(self, timers: [Timer]) -> Bool {
   timers.any(timer => timer.task == @task and timer.start == @minute and timer.stop == @minute)
     and not timers.any(
