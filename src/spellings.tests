@@ -1,5 +1,4 @@
 // Ways to spell a name that can't be heard, and tests that they make no difference.
-import arrays
 import ./billing
 import ./names
 import ./narration
@@ -122,7 +121,7 @@ data Line {
 }
 
 // Returns the minutes and the fee of each task, or none if a tie is announced.
-fn billed(lines: [Line; 4], cap: u8) -> Map<Text, Text>? {
+fn billed(lines: [Line], cap: u8) -> Map<Text, Text>? {
   terms = terms_for(["O'Neil"]) + "Daily cap: {cap} minutes\nAfter hours: 200 percent"
   var text = "Date: 2027-01-04\n"
   for index, line in lines {
@@ -150,6 +149,6 @@ fn billed(lines: [Line; 4], cap: u8) -> Map<Text, Text>? {
 }
 
 test "spelling changes no minutes or money, unless a tie is announced" (lines: [Line; 4], cap: u8) {
-  plain = arrays.map(lines, line => Line { ..line, client: [], matter: [], description: [] })
+  plain = lines.map(line => Line { ..line, client: [], matter: [], description: [] })
   expect billed(lines, cap) == billed(plain, cap)
 }
