@@ -17,6 +17,11 @@ None.
 8. Spelling a name in any of the ways that README.md lists never changes the minutes or money billed,
    unless it settles an announced tie.
 9. The warnings about trips and about timers of under a minute change no entry.
+10. A statement never names another client, or its matters or work, except in words that she typed for
+    this one.
+11. Choosing a client or a period never changes an entry. All clients' statements, over periods that
+    cover each day once, add up to the whole bill, to the cent.
+12. A write-down changes only its own entry's fee, which never rises or goes below zero.
 
 ## Other rules
 - A task is a client, a matter, an activity and a description. The files match names as README.md
@@ -67,6 +72,20 @@ None.
 - In the CSV, a name that a spreadsheet could run as a formula, such as @Home, gets an apostrophe
   before it.
 - A line can end with any of Unicode's line breaks, such as a lone carriage return.
-- The first mistake in a file stops the command, and nothing is billed.
+- The first mistake in a file stops the command, and nothing is billed. But a write-down can only be
+  compared with its entry once every timer has been read, so a mistake in a later timer or date is
+  reported before a missing entry, an amount above the fee or a second line for one entry.
+- "No charge" is accepted for an entry whose fee is already zero. It lowers nothing, so the explanation
+  doesn't mention it, but it's still that entry's one line. Otherwise it's explained as a write-down of
+  the whole fee.
+- A write-down's amount can be over a million dollars, if the fee is.
+- Work that crosses midnight has an entry for each day, so it needs a write-down below each date.
+- A period's days are those of the practice's zone. A timer that stops at midnight has no minute in the
+  day that then begins.
+- A client that has terms but no entries can be chosen, and has nothing to bill.
+- A mistake in the choices is reported before one in the timers file.
+- A statement spells a matter or a description as the whole bill does. So if she typed the same words
+  for another client first, it has that line's capitals and final punctuation.
+- A statement's hours have commas from 1,000 up, as money does.
 - So that fees can't overflow, a rate can be up to a million dollars an hour, a percentage up to
   10,000 and an increment up to a day. Years run from 1 to 9998.
