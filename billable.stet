@@ -18,6 +18,7 @@ import ./src/terms_file
 import ./src/timers
 import ./src/timers_file
 import ./src/trips
+import ./src/write_downs
 
 // The clients' terms.
 pub type Practice = billing.Practice
@@ -35,6 +36,10 @@ pub type Timer = timers.Timer
 pub type Task = timers.Task
 pub type Activity = timers.Activity
 pub type Minute = timers.Minute
+
+// What she takes off a fee.
+pub type WriteDown = write_downs.WriteDown
+pub type Reduction = write_downs.Reduction
 
 // What a bill is made of.
 pub type Bill = billing.Bill
@@ -54,6 +59,8 @@ pub type Instant = instants.Instant
 // What can go wrong.
 pub type UnknownClient = billing.UnknownClient
 pub type BadLine = phrases.BadLine
+pub type BadWriteDown = write_downs.BadWriteDown
+pub type WriteDownProblem = write_downs.Problem
 
 // Returns the minute that a moment falls in, or none outside the years 1 to 9998.
 pub fn minute_at(moment: Moment) -> Minute? { timers.minute_at(moment) }
@@ -71,6 +78,11 @@ pub fn read_timers(text: Str, practice: Practice) -> List<Timer> fails BadLine {
 // Returns the entries, and the timers that she should check. The timers can be in any order.
 pub fn bill(practice: Practice, all: [Timer]) -> Bill fails UnknownClient {
   billing.bill(practice, all)
+}
+
+// Returns the bill with those entries' fees lowered. An entry can only be written down once.
+pub fn write_down(take of: Bill, all: [WriteDown]) -> Bill fails BadWriteDown {
+  write_downs.apply(of, all)
 }
 
 // Returns one entry's sentences. They can name other clients, so they aren't for an invoice.

@@ -7,7 +7,7 @@ import ./names
 import ./overlaps
 import ./runs { Run }
 import ./tally { Tally }
-import ./terms { Charge, Terms }
+import ./terms { Charge, Dollars, Terms }
 import ./timers { Minute, Task, Timer }
 import ./trips { LeftOn }
 
@@ -20,7 +20,12 @@ pub data Practice {
 }
 
 // One task on one day. It bills nothing if other tasks took all its minutes.
-pub data Entry { tally: Tally, terms: Terms, charge: Charge }
+pub data Entry {
+  tally: Tally,
+  terms: Terms,
+  charge: Charge,
+  written_down: Dollars? = none,  // What a write-down has already taken off the charge's fee.
+}
 
 // The entries are in order of date, and then of when they began.
 pub data Bill {

@@ -65,6 +65,12 @@ fn special_rate(kind: Str, minutes: Int, percent: Int) -> Text? {
   "It bills {duration(minutes)} {kind} at {percent} percent of your rate."
 }
 
+fn write_down(entry: Entry) -> Text? {
+  removed = try entry.written_down
+  if removed == 0 { return none }
+  "You wrote it down by {money(removed)}."
+}
+
 // Says what an entry is and what it bills, and then each thing that changed the amount.
 pub fn explain(entry: Entry, local: Zone) -> List<Text> {
   billed = entry.charge.billed
@@ -85,6 +91,7 @@ pub fn explain(entry: Entry, local: Zone) -> List<Text> {
     capping(entry),
     special_rate("after hours", billed.after_hours, entry.terms.after_hours_percent),
     special_rate("of travel", billed.travel, entry.terms.travel_percent),
+    write_down(entry),
   ] {
     if step is some(text) { sentences.push(text) }
   }

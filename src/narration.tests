@@ -3,6 +3,7 @@ import ./samples { at, chicago, drafting, research, timer }
 import ./sheets { DrawnPractice, Sheet, practice_of, timers_of }
 import ./terms { Terms }
 import ./timers { Minute, Timer }
+import ./write_downs { WriteDown }
 
 const riding = Task { ..drafting, activity: :travel, description: "train" }
 const plain = Terms { rate: 300 }
@@ -262,4 +263,23 @@ test "times and dates are spoken in the practice's zone" {
     Entry 1. This is work for Acme on Merger, drafting. It comes to 300 dollars, for 1 hour. You spent 1 hour, from 8 PM to 9 PM.
 
     """)
+}
+
+fn written_down(amount: write_downs.Reduction?, acme: Terms) -> List<Text> {
+  bill = bill_for([timer(riding, at(9), at(10))], acme)
+  item = WriteDown { date: bill.entries[0].tally.date, task: riding, amount }
+  explain(write_downs.apply(bill, [item]).entries[0], Zone.new_utc())
+}
+
+test "a write-down is explained last, unless there was no fee to lower" {
+  half = Terms { ..plain, travel_percent: 50 }
+  expect written_down(50, half)[1..] == [
+    "It comes to 100 dollars, for 1 hour.",
+    "You spent 1 hour, from 9 AM to 10 AM.",
+    "It bills 1 hour of travel at 50 percent of your rate.",
+    "You wrote it down by 50 dollars.",
+  ]
+  expect written_down(none, half)[1] == "It comes to 0 dollars, for 1 hour."
+  expect written_down(none, half).last() == "You wrote it down by 150 dollars."
+  expect written_down(none, Terms { rate: 0 }).last() == "You spent 1 hour, from 9 AM to 10 AM."
 }
