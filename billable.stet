@@ -70,9 +70,15 @@ pub fn moment_of(minute: Minute) -> Moment { timers.moment_of(minute) }
 // Reads the text of a terms file.
 pub fn read_terms(text: Str) -> Practice fails BadLine { terms_file.read(text) }
 
-// Reads the text of a timers file, in the practice's zone.
+// Reads the text of a timers file, in the practice's zone. If it may have write-downs, use
+// `read_bill`, since this refuses them.
 pub fn read_timers(text: Str, practice: Practice) -> List<Timer> fails BadLine {
   timers_file.read(text, practice)
+}
+
+// Bills all the timers in the text of a timers file, and applies its write-downs.
+pub fn read_bill(text: Str, practice: Practice) -> Bill fails BadLine {
+  timers_file.read_bill(text, practice)
 }
 
 // Returns the entries, and the timers that she should check. The timers can be in any order.

@@ -49,3 +49,15 @@ test "a caller is told of a desk timer left on during a trip, and of a timer of 
     == ["taxi", "drafting", "voicemail"]
   expect billable.warnings(bill, practice.zone).size == 2
 }
+
+test "a caller can write an entry down, in the file or by itself" {
+  practice = billable.read_terms("Time zone: UTC\nClient: Acme\nRate: 300")
+  text = "Date: 2027-01-04\n9 AM to 10 AM; Acme; Will; work; drafting"
+  full = billable.read_bill(text, practice)
+  tally = full.entries[0].tally
+  item = billable.WriteDown { date: tally.date, task: tally.task, amount: 50 }
+  lowered = billable.write_down(full, [item])
+  expect lowered.entries.map(entry => (entry.charge.fee, entry.written_down)) == [(250, 50)]
+  expect billable.read_bill("{text}\nWrite down 50; Acme; Will; work; drafting", practice)
+    == lowered
+}

@@ -1,7 +1,6 @@
 // A small command that drives the library. It's the only code here that reads or writes anything.
 import cli
 import io
-import ./billing
 import ./entries_csv
 import ./narration
 import ./phrases { BadLine }
@@ -11,7 +10,7 @@ import ./timers_file
 // Turns overlapping timers into billable entries, and explains them in sentences.
 data Options {
   terms: cli.File,   // the time zone and each client's terms
-  timers: cli.File,  // the timers, one on each line
+  timers: cli.File,  // the timers and write-downs, one on each line
   csv: Bool,         // print the entries as CSV, and say what to check on standard error
 }
 
@@ -43,8 +42,7 @@ fn run(options: Options) {
   terms_text = contents(options.terms, "terms")
   timers_text = contents(options.timers, "timers")
   practice = terms_file.read(terms_text) catch line { fail mistake_in("terms", line) }
-  timers = timers_file.read(timers_text, practice) catch line { fail mistake_in("timers", line) }
-  bill = billing.bill(practice, timers) catch _ { panic("the reader refuses an unknown client") }
+  bill = timers_file.read_bill(timers_text, practice) catch line { fail mistake_in("timers", line) }
   output = if options.csv {
     for warning in narration.warnings(bill, practice.zone) { warn(warning) }
     entries_csv.write(bill.entries)

@@ -276,3 +276,34 @@ test "with CSV, a timer of under a minute is announced unless its task was being
     }
   })
 }
+
+test "written-down minutes are still billed, and still use up the cap" with scenarios {
+  with_example(() => {
+    terms = """
+      Time zone: America/Chicago
+
+      Client: Acme
+      Rate: 300 dollars
+      Daily cap: 2 hours
+
+      Client: Baker
+      Rate: 240 dollars
+      Increment: 15 minutes
+      """
+    timers = """
+      9 AM to 10:30 AM; Acme; Merger; work; research
+      no charge; acme; merger; work; research
+      11 AM to noon; Acme; Merger; work; drafting
+      1 PM to 2 PM; Baker; Lease; work; the renewal
+      1:10 PM to 1:40 PM; Baker; Lease; call; thanks
+      Write down 120 dollars; Baker; Lease; call; thanks
+      """
+    expect run_day(timers, terms, "--csv") == CommandResult {
+      stdout: "{csv_heading}\r\n"
+        + "2027-01-04,Acme,Merger,work,research,90,0,0.00\r\n"
+        + "2027-01-04,Acme,Merger,work,drafting,30,0,150.00\r\n"
+        + "2027-01-04,Baker,Lease,work,the renewal,30,0,120.00\r\n"
+        + "2027-01-04,Baker,Lease,call,thanks,30,0,0.00\r\n",
+    }
+  })
+}

@@ -1,8 +1,8 @@
-// What the terms file and the timers file share: lines, names, lengths of time and times of day.
+// What the terms file and the timers file share: lines, money, lengths of time and times of day.
 // They're written as they'd be spoken, and capitals and extra spaces make no difference.
 import unicode
 import ./names
-import ./terms { MinuteOfDay }
+import ./terms { Dollars, MinuteOfDay }
 
 // What's wrong with a phrase, and how to mend it, in whole sentences.
 pub data Mistake { advice: Text }
@@ -37,6 +37,9 @@ pub fn each_line(text: Str, handle: fn(Int, Str) fails Mistake) {
     }
   }
 }
+
+// Reads "312.50 dollars" or "312.50", in lower case.
+pub fn money(text: Str) -> Dollars? { Dollars.read(text.trim_suffix(" dollars")) }
 
 type Hundredths = Decimal(2)
 

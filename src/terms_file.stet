@@ -4,7 +4,7 @@ import zone { Zone }
 import ./billing { Practice, default_longest_timer }
 import ./names
 import ./phrases { BadLine, refuse }
-import ./terms { Dollars, HourlyRate, Increment, OfficeHours, Percent, Rounding, Terms }
+import ./terms { HourlyRate, Increment, OfficeHours, Percent, Rounding, Terms }
 import ./words { day_names }
 
 table Setting   | label: Str      | is_for_client: Bool {
@@ -30,7 +30,7 @@ fn read_zone(value: Str) -> Zone {
 
 fn read_rate(value: Str) -> HourlyRate {
   advice = "Write the hourly rate like 312.50 dollars, with no commas. It can be up to a million."
-  amount = Dollars.read(value.trim_suffix(" dollars")) else fail refuse(advice)
+  amount = phrases.money(value) else fail refuse(advice)
   HourlyRate.of(amount) else fail refuse(advice)
 }
 

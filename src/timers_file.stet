@@ -1,13 +1,15 @@
 // Reads timers, from lines such as "9 AM to 10:30 AM; Acme; Merger; work; drafting", each of which
-// comes after a line such as "Date: 2027-01-04".
+// comes after a line such as "Date: 2027-01-04". So does a write-down, such as
+// "Write down 50 dollars; Acme; Merger; work; drafting".
 import time { Date }
 import zone { LocalTime, Zone }
-import ./billing { Practice }
+import ./billing { Bill, Practice }
 import ./names
-import ./phrases { refuse }
+import ./phrases { BadLine, refuse }
 import ./terms { MinuteOfDay, minutes_in_day }
 import ./timers { Activity, Minute, Task, Timer, minute_at }
 import ./words
+import ./write_downs { Problem, Reduction, WriteDown }
 
 const out_of_range = "Only the years 1 to 9998 can be billed."
 
@@ -84,6 +86,25 @@ fn read_times(text: Str, date: Date, local: Zone) -> (Minute, Minute?) {
   (start, stop)
 }
 
+fn read_activity(text: Str) -> Activity {
+  Activity.from_name(text.lower_ascii())
+    else fail refuse("The activity can be work, call or travel.")
+}
+
+fn is_write_down(line: Str) -> Bool {
+  ["write down", "no charge"].any(
+    opening => line.first_bytes(opening.size).equals_no_case_ascii(opening)
+  )
+}
+
+// Reads "write down 50 dollars", or "no charge" as no amount, in lower case.
+fn read_amount(text: Str) -> Reduction? {
+  if text == "no charge" { return none }
+  amount = phrases.money(text.trim_prefix("write down "))
+    else fail refuse("Begin like Write down 12.50 dollars, with no commas, or with just No charge.")
+  Reduction.of(amount) else fail refuse("The amount to write down has to be above zero.")
+}
+
 // Names that sound alike all get the first one's spelling.
 type Spellings = Map<Text, Text>
 
@@ -95,12 +116,20 @@ fn usual_spelling(edit known: Spellings, name: Str) -> Text {
   known.get_or_insert(names.key(name), name)
 }
 
+// Its matter and description are as they were typed, since the timer that spells them may be later.
+data WriteDownLine { number: Int, typed: WriteDown }
+
 type Reader {
   clients: Map<Text, List<Text>>,  // A caller's practice may have several that sound alike.
   matters: Spellings = Map(),
   descriptions: Spellings = Map(),
   date: Date? = none,
   timers: List<Timer> = [],
+  write_downs: List<WriteDownLine> = [],
+
+  // The first write-down that couldn't be read. The timers below it are still needed, to tell
+  // whether one above it is wrong too.
+  unreadable: BadLine? = none,
 }
 
 fn Reader.client_named(self, name: Str) -> Text {
@@ -109,6 +138,50 @@ fn Reader.client_named(self, name: Str) -> Text {
   [only] =
     alike else fail refuse(words.sentence("The terms have more than one client named {name}"))
   only
+}
+
+fn Reader.read_write_down(self, line: Str) -> WriteDown {
+  date = @date else fail refuse("Above a write-down, put its date, like Date: 2027-01-04.")
+  [amount, client, matter, activity, description] = line.split(';').map(part => part.trim())
+    else fail refuse(
+      "A write-down has five parts, with semicolons between them: the amount or No charge, client, "
+        + "matter, activity and description."
+    )
+  if matter.is_empty() or description.is_empty() {
+    fail refuse("A write-down needs both a matter and a description.")
+  }
+
+  WriteDown {
+    date,
+    amount: read_amount(amount.lower_ascii()),
+    task: Task {
+      client: @client_named(client),
+      matter,
+      activity: read_activity(activity),
+      description,
+    },
+  }
+}
+
+fn Reader.add_write_down(edit self, number: Int, line: Str) {
+  if @unreadable is not none { return }
+  typed = @read_write_down(line) catch mistake {
+    @unreadable = BadLine { number, advice: mistake.advice }
+    return
+  }
+
+  @write_downs.push(WriteDownLine { number, typed })
+}
+
+// A name that no timer has is left as it is, and matches no entry.
+fn Reader.respelled(self, typed: WriteDown) -> WriteDown {
+  task = Task {
+    ..typed.task,
+    matter: @matters.get(names.key(typed.task.matter)) else typed.task.matter,
+    description: @descriptions.get(names.key(typed.task.description)) else typed.task.description,
+  }
+
+  WriteDown { ..typed, task }
 }
 
 fn Reader.add_line(edit self, line: Str, local: Zone) {
@@ -131,17 +204,65 @@ fn Reader.add_line(edit self, line: Str, local: Zone) {
   task = Task {
     client: @client_named(client),
     matter: usual_spelling(edit @matters, matter),
-    activity: Activity.from_name(activity.lower_ascii())
-      else fail refuse("The activity can be work, call or travel."),
+    activity: read_activity(activity),
     description: usual_spelling(edit @descriptions, description),
   }
 
   @timers.push(Timer { task, start, stop, is_confirmed })
 }
 
-// Times are in the practice's zone, and every timer has to be for one of its clients.
+fn Reader.new(practice: Practice) -> Reader {
+  Reader { clients: practice.clients.keys().group_by(name => names.key(name)) }
+}
+
+// Times are in the practice's zone, and every timer has to be for one of its clients. A write-down
+// is refused, since the timers alone would bill what she meant to take off.
 pub fn read(text: Str, practice: Practice) -> List<Timer> {
-  var reader = Reader { clients: practice.clients.keys().group_by(name => names.key(name)) }
-  phrases.each_line(text, (_, line) => reader.add_line(line, practice.zone))
+  var reader = Reader(practice)
+  phrases.each_line(text, (_, line) => {
+    if is_write_down(line) {
+      fail refuse("Only timers can be read here, and not a write-down.")
+    }
+
+    reader.add_line(line, practice.zone)
+  })
+
   reader.timers
+}
+
+fn advice_for(problem: Problem, date: Date) -> Text {
+  match problem {
+    :no_such_entry => "{words.date(date)} has no entry for that task. Check the date and the names."
+    :already_written_down => "That entry already has a write-down or No charge line. Keep only one."
+    :above_fee(fee) => "That is more than the entry's fee, which is {words.money(fee)}."
+  }
+}
+
+// Bills all of the file's timers, and then applies its write-downs.
+pub fn read_bill(text: Str, practice: Practice) -> Bill {
+  var reader = Reader(practice)
+  phrases.each_line(text, (number, line) => {
+    if is_write_down(line) {
+      reader.add_write_down(number, line)
+    } else {
+      reader.add_line(line, practice.zone)
+    }
+  }) catch mistake {
+    fail reader.unreadable else mistake
+  }
+
+  full = billing.bill(practice, reader.timers) catch _ {
+    panic("the reader refuses an unknown client")
+  }
+
+  lowered = write_downs.apply(
+    full,
+    reader.write_downs.map(line => reader.respelled(line.typed)),
+  ) catch bad {
+    line = reader.write_downs[bad.index]
+    fail BadLine { number: line.number, advice: advice_for(bad.problem, line.typed.date) }
+  }
+
+  if reader.unreadable is some(mistake) { fail mistake }
+  lowered
 }
