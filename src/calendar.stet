@@ -2,7 +2,7 @@
 import time { Date }
 import zone { Zone }
 import ./terms { MinuteOfDay, OfficeHours, minutes_in_day }
-import ./timers { Minute, Span, moment_of }
+import ./timers { Minute, Span, last_minute, moment_of }
 
 // For claims, this is what the clock shows as a minute begins, in seconds from the start of 1970.
 // It asks the zone afresh, and shares nothing with the code below.
@@ -122,4 +122,38 @@ pub fn cut(span: Span, local: Zone, office: OfficeHours) -> List<Piece> {
   }
 
   pieces
+}
+
+// The days from `from` to `to`, both of which count. An end that's none is left open.
+pub data Period { from: Date? = none, to: Date? = none }
+
+pub fn Period.has(self, date: Date) -> Bool { (@from else date) <= date <= (@to else date) }
+
+const always_open = OfficeHours { opens: 0, closes: minutes_in_day, days: [true; 7] }
+
+// The span's two ends aren't enough to go by, since the clocks can go back to the day before.
+fn Period.has_part_of(self, span: Span, local: Zone) -> Bool {
+  // No zone is two days from UTC, so this looks at only a few days, however long the span is.
+  var start: Int = span.start, stop: Int = span.stop
+  if @from is some(first) {
+    start = max(start, (first.day_number() - 2) * minutes_in_day)
+  }
+
+  if @to is some(last) { stop = min(stop, (last.day_number() + 3) * minutes_in_day) }
+  while start < stop {
+    piece = first_piece(Span { start, stop }, local, always_open)
+    if @has(piece.date) { return true }
+    start = piece.span.stop
+  }
+
+  false
+}
+
+// Whether a timer has any minute in the period. One with no stop runs forever, so for that only the
+// period's end matters.
+pub fn Period.meets(self, start: Minute, stop: Minute?, local: Zone) -> Bool {
+  if stop is some(end) { return @has_part_of(Span { start, stop: end }, local) }
+  so_far = Period { to: @to }
+  so_far.has(date_at(local, start))
+    or (start < last_minute and so_far.has_part_of(Span { start, stop: last_minute }, local))
 }

@@ -1,3 +1,4 @@
+import tzdata
 import ./samples { at, chicago, utc_minute }
 import ./terms { weekdays }
 
@@ -47,4 +48,25 @@ test "every minute is in one piece, which agrees with the clock" (lead: Few, len
   }
 
   expect minute == change - lead + length
+}
+
+fn one_day(text: Str) -> Period { Period { from: Date.parse(text), to: Date.parse(text) } }
+
+test "a timer meets a period just if it has a minute in it, by the local clock" {
+  monday = one_day("2027-01-04")
+  expect not monday.meets(at(0), at(6), chicago()) and monday.meets(at(0), at(6, 1), chicago())
+  expect monday.meets(at(29, 59), at(40), chicago()) and not monday.meets(at(30), at(40), chicago())
+  expect monday.meets(utc_minute("0001-01-02T00:00"), utc_minute("9998-01-01T00:00"), chicago())
+}
+
+test "a timer that was never stopped meets every period that doesn't end before it" {
+  expect each(Period {}, one_day("2027-01-04"), one_day("9999-12-31")).meets(at(9), none, chicago())
+  expect not one_day("2027-01-03").meets(at(9), none, chicago())
+}
+
+test "when the clocks go back to the day before, a timer meets both days" {
+  st_johns = tzdata.load("America/St_Johns") else panic("that's a zone")
+  midnight = utc_minute("2006-10-29T02:30")  // A minute later, it's 11:01 PM on the 28th.
+  expect one_day("2006-10-28").meets(midnight, each(none, midnight + 600), st_johns)
+  expect one_day("2006-10-29").meets(midnight - 600, midnight + 30, st_johns)
 }

@@ -1,11 +1,13 @@
 // Compares whole bills with a slow model that goes a minute at a time, and shares no rule's code.
 import time { Date }
 import ./billing { Bill, Practice }
+import ./calendar { Period }
 import ./forgotten { Doubt }
 import ./instants { Instant }
+import ./narration
 import ./overlaps { Reason }
 import ./samples { utc_minute }
-import ./sheets { DrawnPractice, Place, Sheet, practice_of, timers_of }
+import ./sheets { DrawnPeriod, DrawnPractice, Place, Sheet, period_of, practice_of, timers_of }
 import ./terms { Terms }
 import ./timers { Task, Timer, moment_of }
 import ./trips { LeftOn }
@@ -265,4 +267,45 @@ test "restarting timers and reordering them changes nothing" (
   }
 
   expect billing.bill(practice, all.reversed()) == before
+}
+
+fn is_within(date: Date, period: Period) -> Bool {
+  not (period.from is some(first) and date < first)
+    and not (period.to is some(last) and date > last)
+}
+
+// Says of each of the whole bill's things to check, in order, whether it belongs to the period.
+fn model_kept(bill: Bill, days: Days, period: Period) -> List<Bool> {
+  within = days.walls.map(wall => is_within(wall.date, period))
+  is_later = (period.to else days.walls[horizon - 1].date) >= days.walls[horizon - 1].date
+  var kept = set_aside_in(bill, days.first).map(((run, _)) => {
+    within[run.start..run.stop].has(true) or (run.stop == never_ends and is_later)
+  })
+
+  for entry in bill.entries {
+    for loss, _ in entry.tally.losses {
+      if loss.reason == :tied { kept.push(is_within(entry.tally.date, period)) }
+    }
+  }
+
+  kept
+    + bill.left_on.map(item => within[item.start - days.first])
+    + bill.instants.map(instant => within[instant.minute - days.first])
+}
+
+test "a period keeps the model's things to check, word for word" (
+  sheet: Sheet,
+  drawn: DrawnPractice,
+  ends: DrawnPeriod,
+) {
+  practice = practice_of(drawn)
+  period = period_of(ends, drawn.place)
+  bill = billing.bill(practice, timers_of(sheet, drawn.place))
+  kept = model_kept(bill, days_of(drawn.place, practice), period)
+  var expected = List<Text>()
+  for index, warning in narration.warnings(bill, practice.zone) {
+    if kept[index] { expected.push(warning) }
+  }
+
+  expect narration.warnings(bill, practice.zone, period) == expected
 }

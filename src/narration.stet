@@ -4,6 +4,7 @@
 // ears and not for an invoice.
 import zone { Zone }
 import ./billing { Bill, Entry }
+import ./calendar { Period, date_at }
 import ./forgotten { SetAside }
 import ./instants { Instant }
 import ./runs { Run }
@@ -164,10 +165,12 @@ fn instant_warning(instant: Instant, local: Zone) -> Text {
   ].join(" ")
 }
 
-// Returns a paragraph for each guess that the lawyer should check before she sends the bill.
-pub fn warnings(bill: Bill, local: Zone) -> List<Text> {
+// Returns a paragraph for each guess in the period that the lawyer should check before she sends
+// the bill. Each is worded from the whole bill, so that it's the same whatever the period.
+pub fn warnings(bill: Bill, local: Zone, period: Period = Period {}) -> List<Text> {
   counted = spans_by_task(bill.entries)
-  var found = bill.set_aside.map(item => {
+  set_aside = bill.set_aside.filter(item => period.meets(item.run.start, item.run.stop, local))
+  var found = set_aside.map(item => {
     warning = set_aside_warning(item, local)
     if overlap_warning(item.run, counted, local) is some(more) {
       "{warning} {more}"
@@ -177,13 +180,20 @@ pub fn warnings(bill: Bill, local: Zone) -> List<Text> {
   })
 
   for entry in bill.entries {
+    if not period.has(entry.tally.date) { continue }
     for loss, minutes in entry.tally.losses {
       if loss.reason == :tied { found.push(tie_warning(entry.tally, loss.to, minutes)) }
     }
   }
 
-  for item in bill.left_on { found.push(left_on_warning(item, local)) }
-  for instant in bill.instants { found.push(instant_warning(instant, local)) }
+  for item in bill.left_on {
+    if period.has(date_at(local, item.start)) { found.push(left_on_warning(item, local)) }
+  }
+
+  for instant in bill.instants {
+    if period.has(date_at(local, instant.minute)) { found.push(instant_warning(instant, local)) }
+  }
+
   found
 }
 

@@ -1,5 +1,5 @@
 import ./billing { Practice }
-import ./samples { at, chicago, drafting, research, timer }
+import ./samples { at, chicago, drafting, january, research, timer }
 import ./sheets { DrawnPractice, Sheet, practice_of, timers_of }
 import ./terms { Terms }
 import ./timers { Minute, Timer }
@@ -282,4 +282,10 @@ test "a write-down is explained last, unless there was no fee to lower" {
   expect written_down(none, half)[1] == "It comes to 0 dollars, for 1 hour."
   expect written_down(none, half).last() == "You wrote it down by 150 dollars."
   expect written_down(none, Terms { rate: 0 }).last() == "You spent 1 hour, from 9 AM to 10 AM."
+}
+
+test "a set-aside timer's warning still tells of minutes that counted outside the period" {
+  bill = bill_for([timer(drafting, at(9), none), timer(drafting, at(10), at(11))])
+  said = warnings(bill, Zone.new_utc(), Period { from: january(5) })
+  expect said == warnings(bill, Zone.new_utc()) and said[0].contains("1 hour of that time")
 }

@@ -1,5 +1,5 @@
 // Tasks and times that the tests share.
-import time
+import time { Date }
 import tzdata
 import zone { Zone }
 import ./timers { Minute, Task, Timer, minute_at }
@@ -29,5 +29,7 @@ pub fn utc_minute(text: Str) -> Minute {
 pub fn at(hour: Int, minute: Int = 0) -> Minute {
   utc_minute("2027-01-04T00:00") + hour * 60 + minute
 }
+
+pub fn january(day: Int) -> Date { Date.of(2027, 1, day) else panic("that's a date") }
 
 pub fn timer(task: Task, start: Minute, stop: Minute?) -> Timer { Timer { task, start, stop } }

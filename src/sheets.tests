@@ -1,6 +1,8 @@
 // Practices and sheets of timers for generated tests. They have few values, so that timers collide.
+import time { Date }
 import tzdata
 import ./billing { Practice }
+import ./calendar { Period }
 import ./samples { utc_minute }
 import ./terms { OfficeHours, Rounding, Terms, weekdays }
 import ./timers { Activity, Minute, Task, Timer }
@@ -129,4 +131,24 @@ pub fn timers_of(sheet: [Drawn], place: Place) -> List<Timer> {
   }
 
   all
+}
+
+pub type DayIndex = Int where 0 <= it <= 4
+
+// The days around a place's timers, from one before the earliest to one after the latest.
+pub fn day_of(index: DayIndex, place: Place) -> Date {
+  (Date.parse(place.begins[..10]) else panic("that's a date")).plus_days(index - 1)
+    else panic("that's in range")
+}
+
+pub data DrawnPeriod { one_end: DayIndex?, other_end: DayIndex? }
+
+pub fn period_of(drawn: DrawnPeriod, place: Place) -> Period {
+  (from, to) =
+    (drawn.one_end.map(n => day_of(n, place)), drawn.other_end.map(n => day_of(n, place)))
+  if from is some(first) and to is some(last) and last < first {
+    return Period { from: to, to: from }
+  }
+
+  Period { from, to }
 }

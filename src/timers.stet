@@ -4,6 +4,8 @@
 // one. The range is the years 1 to 9998, in which every time zone has a date for it.
 pub type Minute = Int where -1_035_593_280 <= it <= 4_222_846_080
 
+pub const last_minute: Minute = 4_222_846_080
+
 // Returns the minute that a moment falls in, or none if that's outside Minute's range.
 pub fn minute_at(moment: Moment) -> Minute? { Minute.of(moment.ms().floor_div(60_000)) }
 
