@@ -3,8 +3,11 @@
 // This is all that other projects can import. The rules and their claims are in src/.
 pub module
 
+import time { Date }
 import zone { Zone }
 import ./src/billing
+import ./src/calendar
+import ./src/choices
 import ./src/entries_csv
 import ./src/forgotten
 import ./src/instants
@@ -56,9 +59,14 @@ pub type Doubt = forgotten.Doubt
 pub type LeftOn = trips.LeftOn
 pub type Instant = instants.Instant
 
+// Which part of a bill she wants.
+pub type Choice = choices.Choice
+pub type Period = calendar.Period
+
 // What can go wrong.
 pub type UnknownClient = billing.UnknownClient
 pub type BadLine = phrases.BadLine
+pub type BadChoice = choices.BadChoice
 pub type BadWriteDown = write_downs.BadWriteDown
 pub type WriteDownProblem = write_downs.Problem
 
@@ -91,14 +99,32 @@ pub fn write_down(take of: Bill, all: [WriteDown]) -> Bill fails BadWriteDown {
   write_downs.apply(of, all)
 }
 
+// Chooses a client, a period or both. Both dates count, and the name matches as in the files.
+pub fn choose(
+  practice: Practice,
+  client: Str? = none,
+  from: Date? = none,
+  to: Date? = none,
+) -> Choice fails BadChoice {
+  choices.choose(practice, client, from, to)
+}
+
+// Returns the chosen entries, just as they are in the whole bill.
+pub fn chosen_entries(of: Bill, choice: Choice) -> List<Entry> { choice.narrow(of.entries) }
+
 // Returns one entry's sentences. They can name other clients, so they aren't for an invoice.
 pub fn explain(entry: Entry, local: Zone) -> List<Text> { narration.explain(entry, local) }
 
-// Returns a paragraph for each guess that she should check before she sends the bill.
-pub fn warnings(of: Bill, local: Zone) -> List<Text> { narration.warnings(of, local) }
+// Returns a paragraph for each guess that she should check before she sends the bill. A choice
+// narrows them by its dates alone.
+pub fn warnings(of: Bill, local: Zone, choice: Choice = choices.everything) -> List<Text> {
+  narration.warnings(of, local, choice.period)
+}
 
 // Returns the totals, then the warnings, and then each day's entries.
-pub fn read_aloud(of: Bill, local: Zone) -> Text { narration.read_aloud(of, local) }
+pub fn read_aloud(of: Bill, local: Zone, choice: Choice = choices.everything) -> Text {
+  narration.read_aloud(of, local, choice)
+}
 
 // Writes the entries that bill something as CSV. It has no warnings, so give her those as well.
 pub fn write_csv(entries: [Entry]) -> Text { entries_csv.write(entries) }

@@ -61,3 +61,20 @@ test "a caller can write an entry down, in the file or by itself" {
   expect billable.read_bill("{text}\nWrite down 50; Acme; Will; work; drafting", practice)
     == lowered
 }
+
+test "a caller can choose a client and a period" {
+  practice = billable.read_terms("Time zone: UTC\nClient: Acme\nRate: 300\nClient: Baker\nRate: 60")
+  text = """
+    Date: 2027-01-04
+    9 AM to 10 AM; Acme; Will; work; drafting
+    noon to noon; Acme; Will; call; voicemail
+    Date: 2027-01-05
+    9 AM to 11 AM; Acme; Will; work; drafting
+    1 PM to 2 PM; Baker; Lease; work; reading
+    """
+  bill = billable.read_bill(text, practice)
+  choice = billable.choose(practice, "acme", from: time.Date.parse("2027-01-05"))
+  expect billable.chosen_entries(bill, choice) == [bill.entries[1]]
+  expect billable.warnings(bill, practice.zone, choice).is_empty()
+  expect billable.read_aloud(bill, practice.zone, choice).starts_with("The total is 600 dollars,")
+}

@@ -1,6 +1,7 @@
 // Writes the entries for a billing system. Unlike an explanation, a row names no other client.
 import csv
 import ./billing { Entry }
+import ./choices { Choice }
 
 const columns: List<Text> = [
   "date",
@@ -13,13 +14,13 @@ const columns: List<Text> = [
   "fee",
 ]
 
-// Entries that bill nothing are left out.
-pub fn write(entries: [Entry]) -> Text {
+// Entries that bill nothing, or aren't chosen, are left out.
+pub fn write(entries: [Entry], choice: Choice = choices.everything) -> Text {
   var writer = csv.Writer.for_people(',')
   writer.write_row(columns)
   for entry in entries {
     (task, billed) = (entry.tally.task, entry.charge.billed)
-    if billed.total() == 0 { continue }
+    if billed.total() == 0 or not choice.has(entry) { continue }
     writer.write_row([
       "{entry.tally.date}",
       task.client,

@@ -1,6 +1,8 @@
 // A small command that drives the library. It's the only code here that reads or writes anything.
 import cli
 import io
+import time { Date }
+import ./choices
 import ./entries_csv
 import ./narration
 import ./phrases { BadLine }
@@ -12,9 +14,18 @@ data Options {
   terms: cli.File,   // the time zone and each client's terms
   timers: cli.File,  // the timers and write-downs, one on each line
   csv: Bool,         // print the entries as CSV, and say what to check on standard error
+  client: Text?,     // keep only this client's entries
+  from: Text?,       // keep only this day and later ones, written like 2027-01-01
+  to: Text?,         // keep only this day and earlier ones
 }
 
-Options is cli.Cli { terms as "TERMS", timers as "TIMERS" }
+Options is cli.Cli {
+  terms as "TERMS",
+  timers as "TIMERS",
+  client as "--client NAME",
+  from as "--from DATE",
+  to as "--to DATE"
+}
 
 data Failure { exit_code: u8, message: Text }
 
@@ -38,16 +49,31 @@ fn warn(warning: Str) {
   }
 }
 
+fn read_date(given: Text?, option: Str) -> Date? {
+  text = try given
+  date = Date.parse(text.trim()) else fail Failure {
+    exit_code: 2,
+    message: "After {option}, write a real date like 2027-01-31, with the year first.",
+  }
+
+  date
+}
+
 fn run(options: Options) {
+  (from, to) = (read_date(options.from, "--from"), read_date(options.to, "--to"))
   terms_text = contents(options.terms, "terms")
   timers_text = contents(options.timers, "timers")
   practice = terms_file.read(terms_text) catch line { fail mistake_in("terms", line) }
+  choice = choices.choose(practice, options.client, from, to) catch bad {
+    fail Failure { exit_code: 2, message: bad.advice }
+  }
+
   bill = timers_file.read_bill(timers_text, practice) catch line { fail mistake_in("timers", line) }
   output = if options.csv {
-    for warning in narration.warnings(bill, practice.zone) { warn(warning) }
-    entries_csv.write(bill.entries)
+    for warning in narration.warnings(bill, practice.zone, choice.period) { warn(warning) }
+    entries_csv.write(bill.entries, choice)
   } else {
-    narration.read_aloud(bill, practice.zone)
+    narration.read_aloud(bill, practice.zone, choice)
   }
 
   io.write_stdout(output) catch e {

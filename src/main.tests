@@ -307,3 +307,102 @@ test "written-down minutes are still billed, and still use up the cap" with scen
     }
   })
 }
+
+const month_terms = """
+  Time zone: America/Chicago
+
+  Client: Acme
+  Rate: 300 dollars
+  Travel: 50 percent
+
+  Client: Baker
+  Rate: 240 dollars
+  Increment: 15 minutes
+  """
+
+fn run_file(timers: Str, flags: Str, terms: Str = month_terms) -> CommandResult {
+  write_file("terms", terms)
+  write_file("timers", timers)
+  run_command("terms timers {flags}")
+}
+
+const three_days = """
+  Date: 2027-01-03
+  2 PM to midnight; Baker; Lease; work; research
+  Date: 2027-01-04
+  9 AM to 9 AM; Acme; Merger; call; voicemail
+  10 AM to 11 AM; Acme; Merger; work; drafting
+  3 PM to 1 AM on 2027-01-05; Baker; Lease; work; the renewal
+  Date: 2027-01-05
+  8 AM to 8:30 AM; Baker; Lease; call; the landlord
+  9 AM to 10 AM; Acme; Merger; work; drafting
+  9:20 AM to 9:30 AM; Baker; Lease; call; the landlord
+  Write down 20 dollars; Acme; Merger; work; drafting
+  """
+
+const renewal_warning = "A timer was set aside and is not billed. It is work for Baker on Lease, the renewal. Counting any restarts, it ran from 3 PM on Monday, January 4, 2027, to 1 AM on Tuesday, January 5, 2027. That is 10 hours without a break. Correct it, or mark each of its parts confirmed."
+
+test "the chosen entries are totaled and numbered, with any client's things to check"
+    with scenarios {
+  with_example(() => {
+    expect run_file(three_days, "--client Acme --from 2027-01-05") == CommandResult {
+      stdout: """
+        The total is 250 dollars, for 54 minutes.
+        Acme is billed 250 dollars, for 54 minutes.
+
+        You have 1 thing to check.
+        {renewal_warning}
+
+        Tuesday, January 5, 2027 has 1 entry.
+        Entry 1. This is work for Acme on Merger, drafting. It comes to 250 dollars, for 54 minutes. You spent 50 minutes, in 2 parts between 9 AM and 10 AM. It gave up 10 minutes to a call for Baker on Lease, the landlord. Rounding to increments of 6 minutes added 4 minutes. You wrote it down by 20 dollars.
+
+        """,
+    }
+
+    expect run_file(three_days, "--client Acme --from 2027-01-05 --csv") == CommandResult {
+      stdout: "{csv_heading}\r\n2027-01-05,Acme,Merger,work,drafting,54,0,250.00\r\n",
+      stderr: "{renewal_warning}\n",
+    }
+  })
+}
+
+test "a period's last day ends at midnight, even in the middle of a timer" with scenarios {
+  with_example(() => {
+    timers = """
+      Date: 2027-01-31
+      11 PM to 1 AM on 2027-02-01; Acme; Merger; work; closing papers
+      11:40 PM to 12:20 AM on 2027-02-01; Baker; Lease; call; a flood
+      Date: 2027-02-01
+      No charge; Baker; Lease; call; a flood
+      """
+    expect run_file(timers, "--csv --to 2027-01-31") == CommandResult {
+      stdout: "{csv_heading}\r\n"
+        + "2027-01-31,Acme,Merger,work,closing papers,42,42,210.00\r\n"
+        + "2027-01-31,Baker,Lease,call,a flood,30,30,120.00\r\n",
+    }
+  })
+}
+
+test "a tie between another client's timers is still announced" with scenarios {
+  with_example(() => {
+    timers = "9 AM to 10 AM; Baker; Lease; work; a\n9 AM to 10 AM; Baker; Lease; work; b"
+    expect run_day(timers, flags: "--client Acme").stdout.starts_with(
+      "There is nothing to bill.\n\nYou have 1 thing to check.\nOn Monday, January 4, 2027, two timers"
+    )
+  })
+}
+
+table Misuse     | flags: Str                          | advice: Str {
+  unknown_client | "--client Cole"                     | "The terms have no client named Cole. Give the name as it is in the terms."
+  unreal_date    | "--from 2027-02-30"                 | "After --from, write a real date like 2027-01-31, with the year first."
+  odd_date       | "--to 1/31/2027"                    | "After --to, write a real date like 2027-01-31, with the year first."
+  backward       | "--from 2027-01-05 --to 2027-01-04" | "The period ends before it begins. Correct one of its dates."
+}
+
+test "a bad choice exits with 2, and says what to correct" with scenarios {
+  misuse = each(Misuse.all)
+  with_example(() => {
+    expect run_file("Date: 2027-01-04\n9 AM to 10 AM; Acme; Merger; work; drafting", misuse.flags)
+      == CommandResult { exit_code: 2, stderr: "{misuse.advice}\n" }
+  })
+}

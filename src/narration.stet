@@ -5,6 +5,7 @@
 import zone { Zone }
 import ./billing { Bill, Entry }
 import ./calendar { Period, date_at }
+import ./choices { Choice }
 import ./forgotten { SetAside }
 import ./instants { Instant }
 import ./runs { Run }
@@ -222,19 +223,25 @@ fn day_lines(entries: [Entry], local: Zone) -> List<Text> {
   lines
 }
 
-// Returns the totals, then anything to check, and then each day. Each entry has one line, so that
-// a screen reader's arrow keys go from entry to entry, and a blank line begins each section.
-pub fn read_aloud(bill: Bill, local: Zone) -> Text {
-  var sections: List<List<Text>> = [totals(bill.entries)]
-  to_check = warnings(bill, local)
+fn spoken_bill(entries: [Entry], to_check: [Text], local: Zone) -> Text {
+  var sections: List<List<Text>> = [totals(entries)]
   if not to_check.is_empty() {
     heading: List<Text> = ["You have {to_check.size.with_noun("thing")} to check."]
     sections.push(heading + to_check)
   }
 
-  for day in bill.entries.chunks_by(entry => entry.tally.date) {
-    sections.push(day_lines(day, local))
-  }
+  for day in entries.chunks_by(entry => entry.tally.date) { sections.push(day_lines(day, local)) }
 
   sections.map(lines => "{lines.join("\n")}\n").join("\n")
+}
+
+// Returns the totals, then anything to check, and then each day. Each entry has one line, so that
+// a screen reader's arrow keys go from entry to entry, and a blank line begins each section.
+pub fn read_aloud(bill: Bill, local: Zone, choice: Choice = choices.everything) -> Text {
+  // These aren't narrowed by client, since correcting another's timer can change this one's bill.
+  to_check = warnings(bill, local, choice.period)
+
+  // Narrowing copies the entries, which would slow a whole career's bill by a tenth.
+  if choice == choices.everything { return spoken_bill(bill.entries, to_check, local) }
+  spoken_bill(choice.narrow(bill.entries), to_check, local)
 }
