@@ -15,6 +15,7 @@ import ./src/narration
 import ./src/overlaps
 import ./src/phrases
 import ./src/runs
+import ./src/statement
 import ./src/tally
 import ./src/terms
 import ./src/terms_file
@@ -128,3 +129,9 @@ pub fn read_aloud(of: Bill, local: Zone, choice: Choice = choices.everything) ->
 
 // Writes the entries that bill something as CSV. It has no warnings, so give her those as well.
 pub fn write_csv(entries: [Entry]) -> Text { entries_csv.write(entries) }
+
+// Writes a statement to send to one client. It has no warnings, so give her those as well.
+pub fn write_statement(of: Bill, practice: Practice, client: Str, from: Date, to: Date) -> Text
+    fails BadChoice {
+  statement.write(of.entries, choices.choose(practice, client, from, to))
+}

@@ -78,3 +78,15 @@ test "a caller can choose a client and a period" {
   expect billable.warnings(bill, practice.zone, choice).is_empty()
   expect billable.read_aloud(bill, practice.zone, choice).starts_with("The total is 600 dollars,")
 }
+
+test "a caller can write a statement" {
+  practice = billable.read_terms("Time zone: UTC\nClient: Acme\nRate: 300")
+  bill = billable.read_bill("Date: 2027-01-04\n9 AM to 10 AM; Acme; Will; work; drafting", practice)
+  day = bill.entries[0].tally.date
+  expect billable.write_statement(bill, practice, "ACME", day, day).lines()[..3] == [
+    "Statement for Acme, from January 4, 2027 to January 4, 2027.",
+    "The rate is 300 dollars an hour.",
+    "The total is 300 dollars, for 1.0 hours.",
+  ]
+  expect billable.write_statement(bill, practice, "Cole", day, day) fails billable.BadChoice { .. }
+}

@@ -6,6 +6,7 @@ import ./choices
 import ./entries_csv
 import ./narration
 import ./phrases { BadLine }
+import ./statement
 import ./terms_file
 import ./timers_file
 
@@ -17,6 +18,7 @@ data Options {
   client: Text?,     // keep only this client's entries
   from: Text?,       // keep only this day and later ones, written like 2027-01-01
   to: Text?,         // keep only this day and earlier ones
+  statement: Bool,   // print a statement to send, which needs --client, --from and --to
 }
 
 Options is cli.Cli {
@@ -59,7 +61,21 @@ fn read_date(given: Text?, option: Str) -> Date? {
   date
 }
 
+fn check_statement(options: Options) {
+  if options.csv {
+    fail Failure { exit_code: 2, message: "Use either --statement or --csv, and not both." }
+  }
+
+  if options.client is none or options.from is none or options.to is none {
+    fail Failure {
+      exit_code: 2,
+      message: "With --statement, give all three of --client, --from and --to.",
+    }
+  }
+}
+
 fn run(options: Options) {
+  if options.statement { check_statement(options) }
   (from, to) = (read_date(options.from, "--from"), read_date(options.to, "--to"))
   terms_text = contents(options.terms, "terms")
   timers_text = contents(options.timers, "timers")
@@ -69,8 +85,13 @@ fn run(options: Options) {
   }
 
   bill = timers_file.read_bill(timers_text, practice) catch line { fail mistake_in("timers", line) }
-  output = if options.csv {
+  if options.csv or options.statement {
     for warning in narration.warnings(bill, practice.zone, choice.period) { warn(warning) }
+  }
+
+  output = if options.statement {
+    statement.write(bill.entries, choice)
+  } else if options.csv {
     entries_csv.write(bill.entries, choice)
   } else {
     narration.read_aloud(bill, practice.zone, choice)

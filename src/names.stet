@@ -32,10 +32,12 @@ pub fn key(name: Str) -> Text {
 
 // The order for ties. It ignores capitals, and accents only count between names that are otherwise
 // the same.
+pub fn place_in_alphabet(name: Str) -> (Text, Text) {
+  (text_search.fold(name), unicode.name_key(name))
+}
+
 pub fn alphabetical(task: Task) -> List<(Text, Text)> {
-  [task.client, task.matter, task.description].map(
-    name => (text_search.fold(name), unicode.name_key(name))
-  )
+  [task.client, task.matter, task.description].map(name => place_in_alphabet(name))
 }
 
 // Like `alphabetical`, but the same for every spelling of the task's names.

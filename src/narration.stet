@@ -10,6 +10,7 @@ import ./forgotten { SetAside }
 import ./instants { Instant }
 import ./runs { Run }
 import ./tally { Loss, Tally }
+import ./terms { Minutes, Terms }
 import ./timers { Activity, Span, Task }
 import ./trips { LeftOn }
 import ./words { duration, money, sentence }
@@ -62,9 +63,18 @@ fn capping(entry: Entry) -> Text? {
   "The daily cap of {duration(try entry.terms.daily_cap)} removed {duration(removed)}."
 }
 
-fn special_rate(kind: Str, minutes: Int, percent: Int) -> Text? {
-  if minutes == 0 or percent == 100 { return none }
-  "It bills {duration(minutes)} {kind} at {percent} percent of your rate."
+pub data SpecialRate { kind: Literal, minutes: Int, percent: Int }
+
+// The billed minutes that aren't at the ordinary rate, which a statement mentions too.
+pub fn special_rates(billed: Minutes, agreed: Terms) -> List<SpecialRate> {
+  [
+    SpecialRate {
+      kind: "after hours",
+      minutes: billed.after_hours,
+      percent: agreed.after_hours_percent,
+    },
+    SpecialRate { kind: "of travel", minutes: billed.travel, percent: agreed.travel_percent },
+  ].filter(rate => rate.minutes > 0 and rate.percent != 100)
 }
 
 fn write_down(entry: Entry) -> Text? {
@@ -87,17 +97,17 @@ pub fn explain(entry: Entry, local: Zone) -> List<Text> {
   ]
 
   for loss, minutes in entry.tally.losses { sentences.push(time_lost(loss, minutes)) }
-  for step in [
-    unpaid_time(entry),
-    rounding(entry),
-    capping(entry),
-    special_rate("after hours", billed.after_hours, entry.terms.after_hours_percent),
-    special_rate("of travel", billed.travel, entry.terms.travel_percent),
-    write_down(entry),
-  ] {
+  for step in [unpaid_time(entry), rounding(entry), capping(entry)] {
     if step is some(text) { sentences.push(text) }
   }
 
+  for rate in special_rates(billed, entry.terms) {
+    sentences.push(
+      "It bills {duration(rate.minutes)} {rate.kind} at {rate.percent} percent of your rate."
+    )
+  }
+
+  if write_down(entry) is some(text) { sentences.push(text) }
   sentences
 }
 

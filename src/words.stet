@@ -20,13 +20,23 @@ fn in_two_units(amount: Int, per_large: Int, large: Str, small: Str) -> Text {
 
 pub fn duration(minutes: Int) -> Text { in_two_units(minutes, 60, "hour", "minute") }
 
+// Writes "4.0 hours" or "0.25 hours", unless two decimal places can't give the length exactly.
+pub fn hours(minutes: Int) -> Text {
+  if minutes % 3 != 0 { return duration(minutes) }
+  hundredths = minutes % 60 * 100 / 60
+  decimals = if hundredths % 10 == 0 { "{hundredths / 10}" } else { hundredths.zero_pad(2) }
+  "{(minutes / 60).with_commas()}.{decimals} hours"
+}
+
 pub fn money(amount: Dollars) -> Text {
   if amount == 0 { "0 dollars" } else { in_two_units(amount.units, 100, "dollar", "cent") }
 }
 
-pub fn date(day: Date) -> Text {
-  "{day_names[day.weekday() - 1]}, {time.month_names[day.month - 1]} {day.day}, {day.year}"
+pub fn calendar_date(day: Date) -> Text {
+  "{time.month_names[day.month - 1]} {day.day}, {day.year}"
 }
+
+pub fn date(day: Date) -> Text { "{day_names[day.weekday() - 1]}, {calendar_date(day)}" }
 
 pub fn clock(minute: MinuteOfDay) -> Text {
   if minute % (24 * 60) == 0 { return "midnight" }

@@ -7,6 +7,13 @@ test "durations" {
   expect duration(121) == "2 hours and 1 minute"
 }
 
+test "hours" {
+  expect [3, 6, 15, 60, 63, 60_030].map(minutes => hours(minutes))
+    == ["0.05 hours", "0.1 hours", "0.25 hours", "1.0 hours", "1.05 hours", "1,000.5 hours"]
+  expect [1, 20, 67].map(minutes => hours(minutes))
+    == ["1 minute", "20 minutes", "1 hour and 7 minutes"]
+}
+
 test "money" {
   expect money(0) == "0 dollars"
   expect money(0.05) == "5 cents"

@@ -19,5 +19,7 @@ expect_exit 3 $? "the spoken bill was lost"
 expect_exit 3 $? "the CSV was lost"
 "$PROGRAM" --csv terms doubtful > out 2> /dev/full
 expect_exit 3 $? "what to check was lost"
+"$PROGRAM" --statement --client Acme --from 2027-01-01 --to 2027-01-31 terms doubtful > out 2> /dev/full
+expect_exit 3 $? "what to check before sending a statement was lost"
 "$PROGRAM" --csv terms clean > out 2> /dev/full
 expect_exit 0 $? "there was nothing to check"
