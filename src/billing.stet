@@ -363,6 +363,11 @@ pub fn bill(practice: Practice, timers: [Timer]) -> Bill {
     }
   }
 
+  // No fee is below zero.
+  claim if succeeds {
+    every entry in result.entries { entry.charge.fee >= 0 }
+  }
+
   if timers.first_where(timer => not practice.clients.has(timer.task.client)) is some(stray) {
     fail UnknownClient { name: stray.task.client }
   }
