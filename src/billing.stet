@@ -74,6 +74,10 @@ pub spec fn follows_terms(entry: Entry, clients: Map<Text, Terms>) -> Bool {
     and entry.charge.is_priced_by(agreed)
 }
 
+pub spec fn Entry.has_sound_fee(self) -> Bool {
+  @charge.fee >= 0 and if @charge.billed.exact_total() == 0 { @charge.fee == 0 }
+}
+
 // The entry bills all its rounded minutes, unless its client's day has no room for an increment.
 pub spec fn is_cut_only_by_cap(entry: Entry, entries: [Entry]) -> Bool {
   days_total = minutes_billed(entries, entry.tally.date, entry.tally.task.client)
@@ -363,9 +367,9 @@ pub fn bill(practice: Practice, timers: [Timer]) -> Bill {
     }
   }
 
-  // No fee is below zero.
+  // No fee is below zero, and there's none without minutes.
   claim if succeeds {
-    every entry in result.entries { entry.charge.fee >= 0 }
+    every entry in result.entries { entry.has_sound_fee() }
   }
 
   if timers.first_where(timer => not practice.clients.has(timer.task.client)) is some(stray) {

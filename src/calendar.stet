@@ -127,21 +127,46 @@ pub fn cut(span: Span, local: Zone, office: OfficeHours) -> List<Piece> {
 // The days from `from` to `to`, both of which count. An end that's none is left open.
 pub data Period { from: Date? = none, to: Date? = none }
 
-pub fn Period.has(self, date: Date) -> Bool { (@from else date) <= date <= (@to else date) }
+// `day` is counted from the start of 1970.
+pub spec fn Period.covers(self, day: Int) -> Bool {
+  (if @from is some(first) { time.epoch_day(first) <= day })
+    and if @to is some(last) { day <= time.epoch_day(last) }
+}
+
+pub spec fn Period.covers_minute(self, minute: Minute, local: Zone) -> Bool {
+  @covers(clock_seconds(local, minute).floor_div(86_400))
+}
+
+pub fn Period.has(self, date: Date) -> Bool {
+  claim result == @covers(time.epoch_day(date))
+
+  (@from else date) <= date <= (@to else date)
+}
 
 const always_open = OfficeHours { opens: 0, closes: minutes_in_day, days: [true; 7] }
 
 // The span's two ends aren't enough to go by, since the clocks can go back to the day before.
 fn Period.has_part_of(self, span: Span, local: Zone) -> Bool {
-  // No zone is two days from UTC, so this looks at only a few days, however long the span is.
+  claim result == any minute: Minute { span.has(minute) and @covers_minute(minute, local) }
+
+  // A Zone is under 8 days from UTC, so this looks at few days, however long the span is.
   var start: Int = span.start, stop: Int = span.stop
   if @from is some(first) {
-    start = max(start, (first.day_number() - 2) * minutes_in_day)
+    start = max(start, (first.day_number() - 8) * minutes_in_day)
   }
 
-  if @to is some(last) { stop = min(stop, (last.day_number() + 3) * minutes_in_day) }
+  if @to is some(last) {
+    stop = min(stop, (last.day_number() + 1 + 8) * minutes_in_day)
+  }
+
   while start < stop {
+    invariant span.start <= start
+    invariant every minute: Minute {
+      if span.start <= minute < start { not @covers_minute(minute, local) }
+    }
+
     piece = first_piece(Span { start, stop }, local, always_open)
+    prove @has(piece.date) == @covers_minute(start, local)
     if @has(piece.date) { return true }
     start = piece.span.stop
   }

@@ -70,3 +70,9 @@ test "when the clocks go back to the day before, a timer meets both days" {
   expect one_day("2006-10-28").meets(midnight, each(none, midnight + 600), st_johns)
   expect one_day("2006-10-29").meets(midnight - 600, midnight + 30, st_johns)
 }
+
+test "a period's days follow even a caller's zone that's a week from UTC" {
+  hours = each(-168, 168)
+  far = Zone.from_changes(zone.Offset { seconds: hours * 3600, name: "far" }, [])
+  expect one_day("2027-01-04").meets(at(12 - hours), at(13 - hours), far)
+}

@@ -12,6 +12,14 @@ import ./words { calendar_date, hours, money, sentence }
 // sentence here can name them.
 data Item { date: Date, task: Task, terms: Terms, charge: Charge, written_down: Dollars? }
 
+spec fn Item.is_from(self, entry: Entry) -> Bool {
+  @date == entry.tally.date
+    and @task == entry.tally.task
+    and @terms == entry.terms
+    and @charge == entry.charge
+    and @written_down == entry.written_down
+}
+
 fn item_for(entry: Entry) -> Item {
   Item {
     date: entry.tally.date,
@@ -23,6 +31,26 @@ fn item_for(entry: Entry) -> Item {
 }
 
 fn items_for(entries: [Entry], choice: Choice) -> List<Item> {
+  // There's nothing of another client's, or from another day.
+  claim every item in result {
+    (if choice.client is some(name) { item.task.client == name })
+      and choice.period.covers(time.epoch_day(item.date))
+  }
+
+  // Each item is an entry's, unchanged, and none that's chosen and bills a minute is left out.
+  claim every item in result { entries.any(entry => item.is_from(entry)) }
+  claim every entry in entries {
+    if choices.is_for(entry, choice.client, choice.period)
+        and entry.charge.billed.exact_total() > 0 {
+      result.any(item => item.is_from(entry))
+    }
+  }
+
+  claim if entries.all(entry => entry.has_sound_fee()) {
+    result.sum(item => item.charge.fee.units)
+      == choices.cents_for(entries, choice.client, choice.period)
+  }
+
   var items = List<Item>()
   for entry in entries {
     if choice.has(entry) and entry.charge.billed.total() > 0 { items.push(item_for(entry)) }
