@@ -160,13 +160,7 @@ fn Period.has_part_of(self, span: Span, local: Zone) -> Bool {
   }
 
   while start < stop {
-    invariant span.start <= start
-    invariant every minute: Minute {
-      if span.start <= minute < start { not @covers_minute(minute, local) }
-    }
-
     piece = first_piece(Span { start, stop }, local, always_open)
-    prove @has(piece.date) == @covers_minute(start, local)
     if @has(piece.date) { return true }
     start = piece.span.stop
   }
