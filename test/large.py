@@ -15,12 +15,17 @@ def clock(minute):
     return f"{minute // 60:02}:{minute % 60:02}"
 
 
-# At a dollar a minute with no rounding, the total is the number of real minutes.
-def expect_minutes(lines, minutes):
+def run_on(lines, *flags):
     with open("timers", "w") as timers:
         timers.write("\n".join(lines))
-    run = subprocess.run([os.environ["PROGRAM"], "terms", "timers"], capture_output=True, text=True)
+    run = subprocess.run([os.environ["PROGRAM"], "terms", "timers", *flags], capture_output=True, text=True)
     assert run.returncode == 0, run.stderr
+    return run
+
+
+# At a dollar a minute with no rounding, the total is the number of real minutes.
+def expect_minutes(lines, minutes):
+    run = run_on(lines)
     total = run.stdout.partition("\n")[0]
     assert total.startswith(f"The total is {minutes:,} dollars,"), total
     return run.stdout
@@ -54,3 +59,19 @@ for day in range(DAYS):
 spoken = expect_minutes(doubtful, DAYS * 10 * 30)
 assert spoken.count("A work timer was already running") == DAYS * 10
 assert spoken.count("A timer started and stopped in the same minute") == DAYS * 10
+
+# One client has 200,000 entries on 5,000 matters, and each is written down from 10 dollars to 9.
+# Each day also has a timer that's set aside for centuries, but stops before the last period.
+lowered = []
+for day in range(DAYS):
+    lowered.append(f"Date: {datetime.date(2020, 1, 1) + datetime.timedelta(day)}")
+    lowered.append(f"07:00 to 07:00 on 9000-01-01; C1; M; work; forgotten {day}")
+    for n in range(40):
+        task = f"C0; M{day}; work; task {n}"
+        lowered.append(f"Write down 1 dollars; {task}")
+        lowered.append(f"{clock(480 + n * 15)} to {clock(490 + n * 15)}; {task}")
+run = run_on(lowered, "--statement", "--client", "c0", "--from", "2020-01-01", "--to", "9998-12-31")
+assert run.stdout.splitlines()[2].startswith(f"The total is {DAYS * 40 * 9:,} dollars,")
+assert run.stdout.count("Reduced by 1 dollar. The fee is 9 dollars.") == DAYS * 40
+assert run.stderr.count("A timer was set aside") == DAYS
+assert run_on(lowered, "--from", "9000-01-02").stdout == "There is nothing to bill.\n"
