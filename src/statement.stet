@@ -37,7 +37,8 @@ fn items_for(entries: [Entry], choice: Choice) -> List<Item> {
       and choice.period.covers(time.epoch_day(item.date))
   }
 
-  // Each item is an entry's, unchanged, and none that's chosen and bills a minute is left out.
+  // The items are just the chosen entries that bill a minute, unchanged.
+  claim every item in result { item.charge.billed.exact_total() > 0 }
   claim every item in result { entries.any(entry => item.is_from(entry)) }
   claim every entry in entries {
     if choices.is_for(entry, choice.client, choice.period)

@@ -71,6 +71,11 @@ pub fn apply(take bill: Bill, all: [WriteDown]) -> Bill {
       }
   }
 
+  // So an entry with no minutes, which a statement leaves out, still has no fee.
+  claim if succeeds and before.all(entry => entry.has_sound_fee()) {
+    result.entries.all(entry => entry.has_sound_fee())
+  }
+
   // Each one is applied in full, and they're refused just when one of them is a mistake.
   claim if succeeds and billing.has_no_repeats(before) {
     every item in all {
