@@ -14,10 +14,38 @@ of it is in example/spoken.txt. One entry is:
 > Entry 3. This is travel for Acme on Merger, train to Springfield. It comes to 300 dollars, for 2 hours. You spent 2 hours and 10 minutes, in 2 parts between 3 PM and 6 PM. Of the trip, 50 minutes counted instead as work for Baker on Lease, reviewing the renewal. Rounding to increments of 6 minutes added 2 minutes. The daily cap of 6 hours removed 12 minutes. It bills 2 hours of travel at 50 percent of your rate.
 
 Explanations name other clients, so they're for your own ears. For a billing system, add `--csv`,
-whose rows don't. Anything to check then goes to standard error.
+whose rows don't, and for a client, `--statement`. Anything to check then goes to standard error.
 
 The exit code is 0 for a bill, even with things to check, 1 for a mistake in a file, 2 for a bad
 command line or a file that can't be read, and 3 if output or a thing to check was lost.
+
+## Choosing a client or a period
+
+`--client NAME`, `--from DATE` and `--to DATE` each narrow the spoken bill or the CSV. Dates are like
+2027-01-31, and both ends count. The name matches as in the files. The whole file is billed first, and
+then the chosen entries are kept. Totals and entry numbers count only those.
+
+Things to check keep their wording, and are narrowed by date alone, since correcting another client's
+timer can change this bill. You're told of a set-aside timer with any minute in the period (one that
+was never stopped runs forever), a tie in it, and a trip or a timer of under a minute that began in it.
+
+## A statement to send
+
+`--statement` needs all three choices, and can't go with `--csv`.
+
+    tmp/main example/terms.txt example/timers.txt --statement --client Acme --from 2027-01-01 --to 2027-01-31
+
+    Statement for Acme, from January 1, 2027 to January 31, 2027.
+    The rate is 300 dollars an hour.
+    The total is 1,500 dollars, for 6.0 hours.
+
+    Merger comes to 1,500 dollars, for 6.0 hours.
+    January 4, 2027. Work: drafting the agreement. 4.0 hours. The fee is 1,200 dollars.
+    January 4, 2027. Travel: train to Springfield. 2.0 hours. It bills 2.0 hours of travel at 50 percent of the rate. The fee is 300 dollars.
+
+Matters are alphabetical, and entries that bill no minutes are left out. Hours have one decimal place,
+or two if needed, and a length that two can't give exactly is said like "1 hour and 7 minutes". A
+write-down is shown like "Reduced by 50 dollars.", and any fee of zero as "No charge."
 
 ## Names
 
@@ -68,6 +96,16 @@ travel. Timers can be in any order, below their dates.
 "Onward" means that it was never stopped. When the clocks go back, write "the first 1:30 AM" or "the
 second 1:30 AM".
 
+A write-down can be anywhere below its date:
+
+    Write down 50 dollars; Acme; Merger; work; drafting
+    No charge; Acme; Merger; call; status
+
+Each lowers the fee of that day's entry for that task, after rounding and the cap. No charge removes
+the whole fee. The minutes are still billed, and still use up the cap. The amount is written like a
+rate, and these lines never set a spelling. Whatever is chosen, it's a mistake if the amount is zero or
+above the fee, there's no such entry, or the entry already has such a line.
+
 ## How timers become entries
 
 1. A timer that was stopped and restarted without a gap is joined into one.
@@ -101,8 +139,14 @@ In your own project, run `stet add DIR firm/billable`, with this folder as DIR, 
 
 `bill` takes a `Practice` and a list of `Timer`s, and returns the entries and the timers that you should
 check. `explain` gives one entry's sentences, `warnings` what to check, and `read_aloud` all of it.
-`read_terms` and `read_timers` read the two formats, and `write_csv` writes the rows. None of them
-reads a file or a clock. This example is in src/demo.tests, with its imports.
+`read_terms` and `read_timers` read the two formats, and `write_csv` writes the rows.
+
+`write_down` lowers a bill's fees. An entry's `charge.fee` is then the lowered fee, and `written_down`
+is what was taken off. `read_bill` bills a timers file and applies its write-downs. `read_timers` refuses
+those lines, so that they can't be dropped by accident. `choose` makes a `Choice`, for `chosen_entries`,
+`warnings` and `read_aloud`, and `write_statement` writes a statement. Give them all the whole bill.
+
+None of the calls reads a file or a clock. This example is in src/demo.tests, with its imports.
 
 ```stet
 zone = tzdata.load("America/Chicago") else panic("that's a zone")
@@ -167,9 +211,19 @@ client has no terms. The rest is proved of every bill that it returns, in any ti
 - The billed minutes are divided between the rates as NOTES.md says. The fee is each of them at its
   percentage of that client's rate, to the nearest cent.
 
-**Where the proofs stop.** They begin at the `Practice` and the `Timer`s, and end at the `Bill`. They
-take the zone's offsets from Stet's time zone data. They say nothing of a call that crashes: indexes
-and arithmetic that aren't proved safe are checked at run time.
+**Of such a bill, once it's written down or narrowed:**
+
+- A `WriteDown` changes only its own entry's fee, which never rises or goes below zero. It takes off just
+  its amount, or else the whole fee. Write-downs are refused just when one has no entry, is above the
+  fee, or is an entry's second.
+- Choosing keeps just the entries for the `Choice`'s client and days, unchanged and in order.
+- A statement's lines are made from a list that has just those of them that bill minutes, without the
+  tasks that they gave up time to. Over all clients, and periods that cover each day once, the fees in
+  those lists add up to the whole bill, to the cent. Putting them into words is only tested.
+
+**Where the proofs stop.** They begin at the `Practice`, the `Timer`s, the `WriteDown`s and the `Choice`,
+and end at the entries. They take the zone's offsets from Stet's time zone data. They say nothing of a
+call that crashes: indexes and arithmetic that aren't proved safe are checked at run time.
 
 These are only tested:
 
@@ -179,9 +233,12 @@ These are only tested:
 - The order of the entries, and what each one says it gave up to other tasks.
 - The sentences and their totals, including that each thing to check is announced, once and in order,
   and that she's told of any minutes in a set-aside timer that still counted for its task.
+- Which things to check a period keeps, which client a name chooses, and which line a mistake is on.
+- A statement's words, order and totals, including that its text names no other client.
 - The CSV, the two readers, the default terms, the exit codes, and that billable.stet passes calls on.
 
 Generated bills are compared with a separate model that goes a minute at a time. They vary the zone,
 the longest timer, the names and every term, on days with and without clock changes. Such bills are
-also read aloud and written as CSV, and their timers are typed and read back. A script runs 200,000
-timers through the built program, which takes about two seconds.
+also read aloud and written as CSV, and their timers are typed and read back. They're also written
+down and divided into statements, whose printed amounts are added up. A script runs 200,000 timers
+through the built program, which takes about two seconds, and then as many write-downs.
