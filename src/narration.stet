@@ -63,7 +63,7 @@ fn capping(entry: Entry) -> Text? {
   "The daily cap of {duration(try entry.terms.daily_cap)} removed {duration(removed)}."
 }
 
-pub data SpecialRate { kind: Literal, minutes: Int, percent: Int }
+pub data SpecialRate { kind: Text, minutes: Int, percent: Int }
 
 // The billed minutes that aren't at the ordinary rate, which a statement mentions too.
 pub fn special_rates(billed: Minutes, agreed: Terms) -> List<SpecialRate> {
