@@ -9,7 +9,8 @@ None.
 2. An interruption's minutes go to the matter that interrupted, and no timed minute gets lost.
 3. Work done for one client while traveling for another replaces the travel time.
 4. Stopping and restarting a timer without a gap changes neither the bill nor what she's told to check.
-5. A day's scraps of one task are rounded once, by less than one increment.
+5. A day's scraps of one task, with whatever a minimum for each call adds, are rounded once, by less
+   than one increment.
 6. No client is billed beyond its daily cap.
 7. A timer that seems to have been left running bills nothing, takes nothing from other timers, and
    is always announced. She can confirm a long one, to have it billed. The exception is time that it
@@ -22,6 +23,9 @@ None.
 11. Choosing a client or a period never changes an entry. All clients' statements, over periods that
     cover each day once, add up to the whole bill, to the cent.
 12. A write-down changes only its own entry's fee, which never rises or goes below zero.
+13. A client with no minimum for each call is billed the same whatever other clients' minimums are, and
+    has nothing added but by rounding.
+14. A minimum takes no real minute from any other timer.
 
 ## Other rules
 - A task is a client, a matter, an activity and a description. The files match names as README.md
@@ -56,8 +60,17 @@ None.
 - A task that other timers wholly replaced is still explained, but has no row in the CSV.
 - Travel is billed at its own percentage at any hour, and counts toward the cap.
 - Time at 0 percent is left out before rounding, and uses none of the cap.
-- Minutes that rounding adds are at the ordinary rate, unless the whole entry is after hours or travel.
-  Within an entry, rounding down and the cap remove after-hours minutes before ordinary ones.
+- Minutes that rounding or a minimum adds are at the ordinary rate, unless the whole entry is after
+  hours or travel. Within an entry, rounding down and the cap remove added minutes first, then
+  after-hours minutes, and then ordinary ones.
+- Each call is made up to its client's minimum separately. Its length is the minutes that it got and
+  that the client pays for, before the cap, and a call with none gets nothing. What's added goes to the
+  entry that has the first of those minutes.
+- A call lasts as long as its task has a timer going that isn't set aside. So two calls on one task with
+  no gap between them are one call, by rule 4. A call whose timer she stops, and restarts after a gap, is
+  two, even if another timer fills the gap.
+- Minutes that a minimum adds use up the daily cap, as those that rounding adds do. So on a capped day
+  they can leave less for that client's later entries, whose real minutes stay the same.
 - Holidays are ordinary days.
 - A daily cap is in hours, and covers all of a client's matters.
 - The cap is used up by work and calls in the order in which they began, and then by travel. It leaves
@@ -88,4 +101,4 @@ None.
   for another client first, it has that line's capitals and final punctuation.
 - A statement's hours have commas from 1,000 up, as money does.
 - So that fees can't overflow, a rate can be up to a million dollars an hour, a percentage up to
-  10,000 and an increment up to a day. Years run from 1 to 9998.
+  10,000, and an increment or a minimum up to a day. Years run from 1 to 9998.
