@@ -77,16 +77,18 @@ fn Terms.fee(self, billed: Minutes) -> Dollars {
 // The steps from the minutes that were worked to a fee.
 pub data Charge {
   worked: Minutes,
-  payable: Size,  // What's left without the time that the client doesn't pay for.
+  payable: Size,      // What's left without the time that the client doesn't pay for.
+  made_up: Size = 0,  // What the minimum for each call adds to that.
   rounded: Size,
   billed: Minutes,  // What's left of the rounded minutes under the daily cap.
   fee: Dollars,
 }
 
-// Unpaid time is left out. Then rounding gives whole increments, and moves by less than one, in the
-// client's direction. Whatever the cap leaves of those is whole increments too.
+// Unpaid time is left out, and calls are made up. Then rounding gives whole increments, and moves
+// by less than one, in the client's direction. Whatever the cap leaves of those is whole increments
+// too.
 pub spec fn Charge.is_rounded_by(self, agreed: Terms) -> Bool {
-  added = @rounded - @payable
+  added = @rounded - @payable - @made_up
   total = @billed.exact_total()
   is_near = match agreed.rounding {
     :up => 0 <= added < agreed.increment
@@ -124,13 +126,14 @@ pub spec fn Charge.is_priced_by(self, agreed: Terms) -> Bool {
 }
 
 // Charges for a day's minutes on one task, which are either all travel or all not. `already` is how
-// many minutes the client has been billed that day. Only whole increments are billed, even at the
-// cap.
-pub fn Terms.charge(self, worked: Minutes, already: Size) -> Charge {
+// many minutes the client has been billed that day, and `made_up` is what its calls fall short of
+// the minimum by. Only whole increments are billed, even at the cap.
+pub fn Terms.charge(self, worked: Minutes, already: Size, made_up: Size = 0) -> Charge {
   require worked.travel == 0 or worked.ordinary + worked.after_hours == 0
   require already <= (@daily_cap else already)
+  require made_up == 0 or @payable(worked).total() > 0
 
-  claim result.worked == worked
+  claim result.worked == worked and result.made_up == made_up
   claim result.is_rounded_by(self) and result.is_split_by(self) and result.is_priced_by(self)
 
   // The cap is kept, and only removes an increment that wouldn't fit.
@@ -145,7 +148,7 @@ pub fn Terms.charge(self, worked: Minutes, already: Size) -> Charge {
   }
 
   payable = @payable(worked)
-  rounded = @round(payable.total())
+  rounded = @round(payable.total() + made_up)
   allowed = if @daily_cap is some(cap) {
     min(rounded, (cap - already) / @increment * @increment)
   } else {
@@ -153,5 +156,5 @@ pub fn Terms.charge(self, worked: Minutes, already: Size) -> Charge {
   }
 
   billed = payable.resized(allowed)
-  Charge { worked, payable: payable.total(), rounded, billed, fee: @fee(billed) }
+  Charge { worked, payable: payable.total(), made_up, rounded, billed, fee: @fee(billed) }
 }

@@ -57,3 +57,24 @@ test "a fee is rounded to the nearest cent" {
   expect Terms { rate: 0.30, increment: 1 }.charge(Minutes { ordinary: 1 }, 0).fee == 0.01
   expect Terms { rate: 0.29, increment: 1 }.charge(Minutes { ordinary: 1 }, 0).fee == 0
 }
+
+test "minutes that a minimum adds are rounded with the others" {
+  expect plain.charge(Minutes { ordinary: 23 }, 0, made_up: 9).rounded == 36
+  expect Terms { ..plain, rounding: :down }.charge(Minutes { ordinary: 3 }, 0, made_up: 7).rounded
+    == 6
+}
+
+test "minutes that a minimum adds are only after hours if all the others are" {
+  terms = Terms { ..plain, after_hours_percent: 150 }
+  expect terms.charge(Minutes { ordinary: 2, after_hours: 3 }, 0, made_up: 7).billed
+    == Minutes { ordinary: 9, after_hours: 3 }
+  expect terms.charge(Minutes { after_hours: 5 }, 0, made_up: 7).billed
+    == Minutes { after_hours: 12 }
+}
+
+test "rounding down and the cap take the minutes that a minimum added before any real ones" {
+  late = Terms { ..plain, after_hours_percent: 150 }
+  terms = each(Terms { ..late, rounding: :down }, Terms { ..late, daily_cap: 6 })
+  expect terms.charge(Minutes { ordinary: 2, after_hours: 3 }, 0, made_up: 5).billed
+    == Minutes { ordinary: 3, after_hours: 3 }
+}
