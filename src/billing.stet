@@ -1,6 +1,7 @@
 // The library's main call, which turns timers into a bill.
 import time { Date }
 import zone { Zone }
+import ./calls
 import ./forgotten { SetAside }
 import ./instants { Instant }
 import ./names
@@ -57,11 +58,14 @@ pub spec fn keeps_caps(entries: [Entry], clients: Map<Text, Terms>) -> Bool {
   }
 }
 
-// The entry bills less than one increment more than the real minutes in its spans.
+// The entry bills less than one increment more than the real minutes in its spans, and those that a
+// minimum added.
 pub spec fn is_rounded_once(entry: Entry, clients: Map<Text, Terms>) -> Bool {
   clients.get(entry.tally.task.client) is some(agreed)
     and entry.charge.billed.exact_total()
-      < entry.tally.spans.sum(span => span.stop - span.start) + agreed.increment
+      < entry.tally.spans.sum(span => span.stop - span.start)
+        + entry.charge.made_up
+        + agreed.increment
 }
 
 // The entry's own minutes are rounded and priced by its own client's terms.
@@ -221,7 +225,8 @@ proof fn runs_stand_for_timers(bill: Bill, all: [Run], timers: [Timer]) {
 }
 
 // Charges each tally in turn, out of what the earlier ones left of their client's cap for the day.
-fn charge_in_order(tallies: [Tally], clients: Map<Text, Terms>) -> List<Entry> {
+// `made_up` has the minutes to add to each.
+fn charge_in_order(tallies: [Tally], made_up: [Size], clients: Map<Text, Terms>) -> List<Entry> {
   claim result.size == tallies.size
     and every i in 0..tallies.size { identical(result[i].tally, tallies[i]) }
   claim every minute: Minute {
@@ -254,7 +259,7 @@ fn charge_in_order(tallies: [Tally], clients: Map<Text, Terms>) -> List<Entry> {
     day = (each.date, each.task.client)
     already = used.get(day) else 0
     agreed = clients[each.task.client]
-    charge = agreed.charge(each.worked, already)
+    charge = agreed.charge(each.worked, already, made_up[done])
     used[day] = already + charge.billed.total()
     entries.push(Entry { tally: each, terms: agreed, charge })
   }
@@ -295,7 +300,8 @@ fn bill_runs(practice: Practice, all: [Run], confirmed: [Run]) -> Bill {
 
   // Travel comes last, so that it never crowds work out of a capped day.
   tallies.sort_by(each => each.task.activity == :travel)
-  var entries = charge_in_order(tallies, practice.clients)
+  made_up = calls.shortfalls(sifted.sessions, tallies, practice.zone, practice.clients)
+  var entries = charge_in_order(tallies, made_up, practice.clients)
   entries.sort_by(entry => (entry.tally.date, entry.tally.began))
   Bill { entries, set_aside: sifted.set_aside, left_on: trips.left_on(sifted.sessions) }
 }

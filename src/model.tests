@@ -7,7 +7,9 @@ import ./instants { Instant }
 import ./narration
 import ./overlaps { Reason }
 import ./samples { utc_minute }
-import ./sheets { DrawnPeriod, DrawnPractice, Place, Sheet, period_of, practice_of, timers_of }
+import ./sheets {
+  DrawnPeriod, DrawnPractice, Place, Sheet, period_of, practice_of, timers_of, with_many_calls,
+}
 import ./terms { Terms }
 import ./timers { Task, Timer, moment_of }
 import ./trips { LeftOn }
@@ -108,6 +110,7 @@ data Outcome {
   began: Int,
   minutes: List<Int> = [],
   lost: Map<(Task, Reason), Int> = Map(),
+  made_up: Int = 0,
   billed: Int = 0,
   cents: Int = 0,
 }
@@ -133,13 +136,34 @@ fn model_minutes(kept: [Going], days: Days) -> Outcomes {
   outcomes
 }
 
-// Lists the percentage of each billed minute: ordinary, then after hours, then what rounding adds.
-fn model_percents(minutes: [Wall], task: Task, of: Terms) -> List<Int> {
+fn is_in_office(wall: Wall, of: Terms) -> Bool {
   office = of.office_hours
-  in_office = minutes.count(wall => {
-    office.days[wall.date.weekday() - 1] and office.opens <= wall.clock < office.closes
-  })
+  office.days[wall.date.weekday() - 1] and office.opens <= wall.clock < office.closes
+}
 
+// A call goes on until a minute in which its task has no run going.
+fn model_minimums(edit outcomes: Outcomes, kept: [Going], days: Days, practice: Practice) {
+  for task in Set.of(kept.map(run => run.task)) {
+    of = practice.clients[task.client]
+    minimum = of.minimum_call else continue
+    if task.activity != :call { continue }
+    var counted = List<Date>()
+    for minute, wall in days.walls {
+      if kept.any(run => run.task == task and run.start <= minute < run.stop) {
+        is_paid = of.after_hours_percent > 0 or is_in_office(wall, of)
+        if is_paid and outcomes[(wall.date, task)].minutes.has(minute) { counted.push(wall.date) }
+      } else if counted.first() is some(date) {
+        outcomes[(date, task)].made_up += max(minimum - counted.size, 0)
+        counted.clear()
+      }
+    }
+  }
+}
+
+// Lists the percentage of each billed minute: ordinary, then after hours, then what a minimum adds,
+// and then what rounding does.
+fn model_percents(minutes: [Wall], made_up: Int, task: Task, of: Terms) -> List<Int> {
+  in_office = minutes.count(wall => is_in_office(wall, of))
   var percents = if task.activity == :travel {
     List.filled(minutes.size, Int(of.travel_percent))
   } else {
@@ -147,6 +171,7 @@ fn model_percents(minutes: [Wall], task: Task, of: Terms) -> List<Int> {
   }
 
   percents.retain(percent => percent > 0)
+  for _ in 0..made_up { percents.push(percents[0]) }
   over = percents.size % of.increment
   goes_up = of.rounding == :up or (of.rounding == :nearest and over * 2 >= of.increment)
   if over > 0 and goes_up {
@@ -163,7 +188,8 @@ fn model_charges(edit outcomes: Outcomes, days: Days, practice: Practice) {
     of = practice.clients[task.client]
     edit outcome = outcomes[(date, task)]
     edit so_far = used.get_or_insert((date, task.client), 0)
-    var percents = model_percents(outcome.minutes.map(minute => days.walls[minute]), task, of)
+    walls = outcome.minutes.map(minute => days.walls[minute])
+    var percents = model_percents(walls, outcome.made_up, task, of)
     while of.daily_cap is some(cap) and so_far + percents.size > cap {
       percents.truncate(percents.size - of.increment)
     }
@@ -215,6 +241,7 @@ fn outcomes_in(bill: Bill, first: Int) -> Outcomes {
       lost: Map.of_pairs(
         entry.tally.losses.map((loss, size) => ((loss.to, loss.reason), Int(size)))
       ),
+      made_up: entry.charge.made_up,
       billed: entry.charge.billed.total(),
       cents: entry.charge.fee.units,
     }
@@ -230,12 +257,13 @@ fn set_aside_in(bill: Bill, first: Int) -> List<(Going, Doubt)> {
   })
 }
 
-test "a bill matches the model" (sheet: Sheet, drawn: DrawnPractice) {
+fn compare_with_model(sheet: [sheets.Drawn], drawn: DrawnPractice) {
   practice = practice_of(drawn)
   days = days_of(drawn.place, practice)
   all = timers_of(sheet, drawn.place)
   (kept, set_aside) = model_runs(all, days, practice.longest_timer)
   var expected = model_minutes(kept, days)
+  model_minimums(edit expected, kept, days, practice)
   model_charges(edit expected, days, practice)
 
   bill = billing.bill(practice, all)
@@ -247,6 +275,14 @@ test "a bill matches the model" (sheet: Sheet, drawn: DrawnPractice) {
   expect actual.all(item => actual.count(x => x == item) == set_aside.count(x => x == item))
   expect bill.left_on == model_left_on(kept, days.first)
   expect bill.instants == model_instants(all, days.first)
+}
+
+test "a bill matches the model" (sheet: Sheet, drawn: DrawnPractice) {
+  compare_with_model(sheet, drawn)
+}
+
+test "a bill with many calls matches the model" (sheet: Sheet, drawn: DrawnPractice) {
+  compare_with_model(with_many_calls(sheet), drawn)
 }
 
 test "restarting timers and reordering them changes nothing" (

@@ -64,11 +64,14 @@ pub data DrawnTerms {
   travel: Few,
   after_hours: Few,
   office: Few,
+  minimum: Few?,
 }
 
 pub data DrawnPractice { place: Place, longest: Few, acme: DrawnTerms, baker: DrawnTerms }
 
 const rates: [terms.HourlyRate; 3] = [333.33, 0.07, 1_000_000]
+
+const minimums: [terms.Increment; 3] = [10, 60, 400]
 
 const offices = [
   OfficeHours { opens: 9 * 60, closes: 17 * 60, days: weekdays },
@@ -89,6 +92,7 @@ fn terms_of(drawn: DrawnTerms) -> Terms {
     travel_percent: drawn.travel * 50,
     after_hours_percent: [0, 100, 150][drawn.after_hours],
     office_hours: offices[drawn.office],
+    minimum_call: drawn.minimum.map(n => minimums[n]),
   }
 }
 
@@ -131,6 +135,15 @@ pub fn timers_of(sheet: [Drawn], place: Place) -> List<Timer> {
   }
 
   all
+}
+
+// Few drawn sheets have several calls on one task, so this gives each client one task for calls,
+// and turns its work into those.
+pub fn with_many_calls(sheet: [Drawn]) -> List<Drawn> {
+  sheet.map(drawn => {
+    if drawn.activity == :travel { return drawn }
+    Drawn { ..drawn, activity: :call, matter: false, description: false }
+  })
 }
 
 pub type DayIndex = Int where 0 <= it <= 4

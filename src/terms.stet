@@ -28,6 +28,7 @@ pub data Terms {
   travel_percent: Percent = 100,
   after_hours_percent: Percent = 100,  // Travel has its own percentage at any hour.
   office_hours: OfficeHours = OfficeHours { opens: 9 * 60, closes: 17 * 60, days: weekdays },
+  minimum_call: Increment? = none,  // Each call is made up to this many minutes, before rounding.
 }
 
 // Minutes, by the rate that they're billed at.

@@ -1,0 +1,70 @@
+import ./billing { Practice }
+import ./samples { at, drafting, research, timer }
+import ./terms { OfficeHours }
+import ./timers { Timer }
+
+const landlord = Task { ..research, activity: :call, description: "landlord" }
+const status = Task { ..drafting, activity: :call, description: "status" }
+const twelve = Terms { rate: 240, minimum_call: 12 }
+
+// Lists the minutes that were added to each entry. Acme has no minimum.
+fn added(timers: [Timer], baker: Terms = twelve) -> List<Int> {
+  clients = Map.of_pairs<Text, Terms>([("Acme", Terms { rate: 300 }), ("Baker", baker)])
+  bill = billing.bill(Practice { zone: Zone.new_utc(), clients }, timers)
+  bill.entries.map(entry => Int(entry.charge.made_up))
+}
+
+test "each call is made up separately, and a long one makes up for no other" {
+  expect [1, 11, 12, 13].flat_map(length => added([timer(landlord, at(9), at(9, length))]))
+    == [11, 1, 0, 0]
+  expect added([timer(landlord, at(9), at(9, 3)), timer(landlord, at(10), at(10, 20))]) == [9]
+  expect added([timer(landlord, at(9), at(9, 3)), timer(landlord, at(9, 4), at(9, 6))]) == [19]
+}
+
+test "work, travel and another client's calls have no minimum" {
+  task = each(research, Task { ..research, activity: :travel }, status)
+  expect added([timer(task, at(9), at(9, 3))]) == [0]
+}
+
+test "an interrupted call is one call, as long as the minutes that it got" {
+  expect added([timer(landlord, at(9), at(9, 20)), timer(status, at(9, 2), at(9, 17))]) == [7, 0]
+}
+
+test "timers that overlap or have no gap between them are one call" {
+  (first_stop, second_start, second_stop) =
+    each((5, 3, 8), (8, 3, 5), (5, 0, 8), (8, 0, 8), (5, 5, 8))
+  expect added([
+    timer(landlord, at(9), at(9, first_stop)),
+    timer(landlord, at(9, second_start), at(9, second_stop)),
+  ]) == [4]
+}
+
+test "a timer that's set aside is no call, and doesn't join those inside it" {
+  forgotten = timer(landlord, at(9), each<Minute?>(none, at(20)))
+  expect added([forgotten]) == []
+  expect added([forgotten, timer(landlord, at(10), at(10, 3)), timer(landlord, at(11), at(11, 4))])
+    == [17]
+}
+
+test "a call that got no minutes has nothing added, even beside one that did" {
+  lost = [timer(landlord, at(9), at(9, 3)), timer(status, at(9), at(9, 3))]
+  expect added(lost) == [0, 0]
+  expect added(lost + [timer(landlord, at(10), at(10, 4)), timer(landlord, at(11), at(11))])
+    == [0, 8]
+}
+
+test "a call that crosses midnight is made up once, on the day of the first minute that it got" {
+  late = timer(landlord, at(23, 57), at(24, 2))
+  expect added([late]) == [7, 0]
+  expect added([late, timer(status, at(23, 57), at(24))]) == [0, 0, 10]
+}
+
+test "minutes that the client doesn't pay for are no part of a call" {
+  unpaid = Terms { ..twelve, after_hours_percent: 0 }
+  expect added([timer(landlord, at(16, 56), at(17, 10))], unpaid) == [8]
+  expect added([timer(landlord, at(19), at(19, 3))], unpaid) == [0]
+
+  mornings = OfficeHours { opens: 0, closes: 12 * 60, days: [true; 7] }
+  expect added([timer(landlord, at(23, 57), at(24, 2))], Terms { ..unpaid, office_hours: mornings })
+    == [0, 10]
+}
