@@ -50,8 +50,14 @@ fn unpaid_time(entry: Entry) -> Text? {
   "This client does not pay for {kind}, which leaves out {duration(unpaid)}."
 }
 
+fn making_up(entry: Entry) -> Text? {
+  if entry.charge.made_up == 0 { return none }
+  minimum = duration(try entry.terms.minimum_call)
+  "The minimum of {minimum} for each call added {duration(entry.charge.made_up)}."
+}
+
 fn rounding(entry: Entry) -> Text? {
-  added = entry.charge.rounded - entry.charge.payable
+  added = entry.charge.rounded - entry.charge.payable - entry.charge.made_up
   if added == 0 { return none }
   effect = if added > 0 { "added" } else { "removed" }
   "Rounding to increments of {duration(entry.terms.increment)} {effect} {duration(added.abs())}."
@@ -97,7 +103,7 @@ pub fn explain(entry: Entry, local: Zone) -> List<Text> {
   ]
 
   for loss, minutes in entry.tally.losses { sentences.push(time_lost(loss, minutes)) }
-  for step in [unpaid_time(entry), rounding(entry), capping(entry)] {
+  for step in [unpaid_time(entry), making_up(entry), rounding(entry), capping(entry)] {
     if step is some(text) { sentences.push(text) }
   }
 

@@ -60,6 +60,19 @@ test "unpaid time is explained" {
     == ["This client does not pay for work after hours, which leaves out 30 minutes."]
 }
 
+test "a minimum is explained after unpaid time, and before rounding and the cap" {
+  terms = Terms { ..plain, minimum_call: 61, after_hours_percent: 0, daily_cap: 60 }
+  expect first_entry([timer(Task { ..drafting, activity: :call }, at(16), at(17, 10))], terms)[1..]
+    == [
+      "It comes to 300 dollars, for 1 hour.",
+      "You spent 1 hour and 10 minutes, from 4 PM to 5:10 PM.",
+      "This client does not pay for work after hours, which leaves out 10 minutes.",
+      "The minimum of 1 hour and 1 minute for each call added 1 minute.",
+      "Rounding to increments of 6 minutes added 5 minutes.",
+      "The daily cap of 1 hour removed 6 minutes.",
+    ]
+}
+
 test "an entry with no time left says so" {
   tied = bill_for([timer(drafting, at(9), at(10)), timer(research, at(9), at(10))])
   expect explain(tied.entries[1], Zone.new_utc())[1..] == [
