@@ -90,3 +90,10 @@ test "a caller can write a statement" {
   ]
   expect billable.write_statement(bill, practice, "Cole", day, day) fails billable.BadChoice { .. }
 }
+
+test "a caller can give a client a minimum for each call" {
+  var practice = billable.read_terms("Time zone: UTC\nClient: Acme\nRate: 300")
+  practice.clients["Acme"] = Terms { rate: 300, minimum_call: 12 }
+  bill = billable.read_bill("Date: 2027-01-04\n9 AM to 9:03 AM; Acme; Will; call; heir", practice)
+  expect bill.entries.map(entry => (Int(entry.charge.made_up), entry.charge.fee)) == [(9, 60)]
+}

@@ -18,6 +18,7 @@ table Setting   | label: Str      | is_for_client: Bool {
   after_hours   | "after hours"   | true
   office_hours  | "office hours"  | true
   working_days  | "working days"  | true
+  minimum_call  | "minimum call"  | true
 }
 
 // Spaces and capitals can't be heard, so "america/new york" is a name for America/New_York.
@@ -115,6 +116,8 @@ fn Reader.apply(edit self, setting: Setting, value: Str) {
       office = read_office_hours(value, office.days)
     }
     :working_days => @current_terms().office_hours.days = read_days(value)
+    :minimum_call => @current_terms().minimum_call = Increment.of(read_duration(value))
+      else fail refuse("A minimum call can be from 1 minute to 24 hours.")
   }
 }
 

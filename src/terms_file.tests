@@ -12,6 +12,7 @@ test "every setting is read, and each client starts from the defaults" {
     After hours: 150 percent
     Working days: Sunday to Tuesday, Thursday
     Office hours: 8:30 AM to midnight
+    Minimum  Call: 0.2 hours
 
     Client: Baker
     Rate: 200
@@ -30,6 +31,7 @@ test "every setting is read, and each client starts from the defaults" {
       closes: 1440,
       days: [true, true, false, true, false, false, true],
     },
+    minimum_call: 12,
   }
 
   expect practice.clients["Baker"] == Terms { rate: 200 }
@@ -50,6 +52,7 @@ test "what's left out is as README.md says" {
       closes: 1020,
       days: [true, true, true, true, true, false, false],
     },
+    minimum_call: none,
   }
 }
 
@@ -60,6 +63,9 @@ test "a bad term is refused, with its line" {
     "Rate: 1.005",
     "Increment: 0 minutes",
     "Increment: 25 hours",
+    "Minimum call: 0 minutes",
+    "Minimum call: 24 hours and 1 minute",
+    "Minimum call: 12",
     "Rounding: sideways",
     "Daily cap: 8",
     "Travel: half",
@@ -94,6 +100,14 @@ test "a missing, repeated or misplaced line is refused" {
     number: 4,
     advice: "There is already a line for rate.",
   }
+}
+
+test "a minimum call can be from a minute to a day, once for each client" {
+  acme = "Time zone: UTC\nClient: Acme\nRate: 1\nMinimum call:"
+  expect read("{acme} 1 minute").clients["Acme"].minimum_call == 1
+  expect read("{acme} 24 hours").clients["Acme"].minimum_call == 1440
+  expect read("{acme} 6 minutes\nMinimum call: 6 minutes") fails BadLine { number: 5, .. }
+  expect read("Time zone: UTC\nMinimum call: 6 minutes") fails BadLine { number: 2, .. }
 }
 
 test "any value is read or refused, without a panic" (setting: Setting, value: Text) {
