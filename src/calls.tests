@@ -1,5 +1,6 @@
 import ./billing { Practice }
 import ./samples { at, drafting, research, timer }
+import ./sheets { DrawnPractice, Sheet, practice_of, timers_of, with_many_calls }
 import ./terms { OfficeHours }
 import ./timers { Timer }
 
@@ -67,4 +68,29 @@ test "minutes that the client doesn't pay for are no part of a call" {
   mornings = OfficeHours { opens: 0, closes: 12 * 60, days: [true; 7] }
   expect added([timer(landlord, at(23, 57), at(24, 2))], Terms { ..unpaid, office_hours: mornings })
     == [0, 10]
+}
+
+test "a minimum takes no real minute, and changes nothing for a client that has none" (
+  sheet: Sheet,
+  drawn: DrawnPractice,
+) {
+  practice = practice_of(drawn)
+  var without = copy practice
+  for _, edit agreed in without.clients { agreed.minimum_call = none }
+  all = timers_of(with_many_calls(sheet), drawn.place)
+  (before, after) = (billing.bill(without, all), billing.bill(practice, all))
+  expect after.entries.map(entry => entry.tally) == before.entries.map(entry => entry.tally)
+  expect billing.Bill { ..after, entries: before.entries } == before
+  for index, entry in after.entries {
+    if entry.terms.minimum_call is none { expect entry == before.entries[index] }
+    if entry.terms.daily_cap is none { expect entry.charge.fee >= before.entries[index].charge.fee }
+  }
+}
+
+test "a minimum's minutes use up the cap, and leave a later entry's real minutes alone" {
+  clients = Map.of_pairs<Text, Terms>([("Baker", Terms { ..twelve, daily_cap: 60 })])
+  timers = [timer(landlord, at(9), at(9, 3)), timer(research, at(10), at(10, 54))]
+  entries = billing.bill(Practice { zone: Zone.new_utc(), clients }, timers).entries
+  expect entries.map(entry => (Int(entry.charge.worked.total()), Int(entry.charge.billed.total())))
+    == [(3, 12), (54, 48)]
 }

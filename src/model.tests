@@ -292,7 +292,7 @@ test "restarting timers and reordering them changes nothing" (
 ) {
   if sheet.is_empty() { return }
   practice = practice_of(drawn)
-  var all = timers_of(sheet, drawn.place)
+  var all = timers_of(each(sheet, with_many_calls(sheet)), drawn.place)
   before = billing.bill(practice, all)
   for (which, delay) in restarts {
     index = Int(which) % all.size
