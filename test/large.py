@@ -23,7 +23,7 @@ def run_on(lines, *flags):
     return run
 
 
-# At a dollar a minute with no rounding, the total is the number of real minutes.
+# At a dollar a minute with no rounding, the total is the number of minutes billed.
 def expect_minutes(lines, minutes):
     run = run_on(lines)
     total = run.stdout.partition("\n")[0]
@@ -75,3 +75,15 @@ assert run.stdout.splitlines()[2].startswith(f"The total is {DAYS * 40 * 9:,} do
 assert run.stdout.count("Reduced by 1 dollar. The fee is 9 dollars.") == DAYS * 40
 assert run.stderr.count("A timer was set aside") == DAYS
 assert run_on(lowered, "--from", "9000-01-02").stdout == "There is nothing to bill.\n"
+
+# 200,000 calls are each made up to 12 minutes. They're on one task, with as many as fit in a day.
+# That's in UTC, so that the clocks skip none of their times.
+with open("terms", "w") as terms:
+    terms.write("Time zone: UTC\nClient: C0\nRate: 60\nMinimum call: 12 minutes\n")
+calls = []
+for day in range(280):
+    calls.append(f"Date: {datetime.date(2020, 1, 1) + datetime.timedelta(day)}")
+    for start in range(0, 24 * 60, 2):
+        calls.append(f"{clock(start)} to {clock(start + 1)}; C0; M; call; task")
+spoken = expect_minutes(calls, 280 * 720 * 12)
+assert spoken.count("The minimum of 12 minutes for each call added 132 hours.") == 280
