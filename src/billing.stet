@@ -5,7 +5,7 @@ import ./calls
 import ./forgotten { SetAside }
 import ./instants { Instant }
 import ./names
-import ./overlaps
+import ./overlaps { Session }
 import ./runs { Run }
 import ./tally { Tally }
 import ./terms { Charge, Dollars, Terms }
@@ -178,6 +178,54 @@ pub spec fn lists_left_on(bill: Bill, all: [Run]) -> Bool {
     }
 }
 
+// `found` has the calls that have a minimum. Each is a run that wasn't set aside, and all the other
+// such runs lie inside them.
+pub spec fn are_calls(
+  found: [Session],
+  all: [Run],
+  set_aside: [SetAside],
+  clients: Map<Text, Terms>,
+) -> Bool {
+  calls.are_apart(found)
+    and (every call in found {
+      calls.is_made_up(call.task, clients) and any run in all {
+        forgotten.is_same(call, run) and not forgotten.is_set_aside(run, set_aside)
+      }
+    })
+    and every run in all {
+      if calls.is_made_up(run.task, clients) and not forgotten.is_set_aside(run, set_aside) {
+        run.stop is some(stop) and calls.is_within_one(run.task, run.start, stop, found)
+      }
+    }
+}
+
+pub spec fn adds_shortfalls(entries: [Entry], found: [Session], practice: Practice) -> Bool {
+  tallies = entries.map(entry => entry.tally)
+  every entry in entries {
+    entry.charge.made_up == found.sum(
+      call => calls.owed_to(entry.tally, call, tallies, practice.zone, practice.clients)
+    )
+  }
+}
+
+// Each entry has added to it just what the calls whose first paid minute it has fall short by.
+pub spec fn makes_up_calls(
+  entries: [Entry],
+  set_aside: [SetAside],
+  all: [Run],
+  practice: Practice,
+) -> Bool {
+  any found: List<Session> {
+    are_calls(found, all, set_aside, practice.clients) and adds_shortfalls(entries, found, practice)
+  }
+}
+
+pub spec fn adds_only_to_calls(entries: [Entry], clients: Map<Text, Terms>) -> Bool {
+  every entry in entries {
+    entry.charge.made_up == 0 or calls.is_made_up(entry.tally.task, clients)
+  }
+}
+
 // The next three are the harms to rule out. They speak of the timers as she gave them, and not of
 // runs that the code made from those.
 pub spec fn bills_only_timed_minutes(bill: Bill, timers: [Timer]) -> Bool {
@@ -224,6 +272,63 @@ proof fn runs_stand_for_timers(bill: Bill, all: [Run], timers: [Timer]) {
   claim bills_no_travel_during_work(bill, timers)
 }
 
+proof fn sessions_stand_for_runs(
+  found: [Session],
+  sifted: forgotten.Sifted,
+  all: [Run],
+  clients: Map<Text, Terms>,
+) {
+  require every session in sifted.sessions {
+    any run in all {
+      forgotten.is_same(session, run) and not forgotten.is_set_aside(run, sifted.set_aside)
+    }
+  }
+
+  require every run in all {
+    forgotten.is_set_aside(run, sifted.set_aside)
+      or sifted.sessions.any(session => forgotten.is_same(session, run))
+  }
+
+  require calls.are_outermost(found, sifted.sessions, clients)
+  claim if runs.are_nested(all) { are_calls(found, all, sifted.set_aside, clients) }
+
+  prove if runs.are_nested(all) { calls.are_nested(sifted.sessions) }
+}
+
+proof fn entries_stand_for_tallies(
+  entries: [Entry],
+  charged: [Entry],
+  tallies: [Tally],
+  made_up: [Size],
+  found: [Session],
+  practice: Practice,
+) {
+  require is_permutation(entries, charged)
+    and charged.size == tallies.size
+    and made_up.size == tallies.size
+  require every i in 0..tallies.size {
+    identical(charged[i].tally, tallies[i]) and charged[i].charge.made_up == made_up[i]
+  }
+
+  require every i in 0..tallies.size {
+    made_up[i] == found.sum(
+      call => calls.owed_to(tallies[i], call, tallies, practice.zone, practice.clients)
+    )
+  }
+
+  claim adds_shortfalls(entries, found, practice)
+
+  spec sorted = entries.map(entry => entry.tally)
+  prove calls.have_same_members(sorted, tallies)
+  prove every entry in entries {
+    entry.charge.made_up == found.sum(
+      call => calls.owed_to(entry.tally, call, sorted, practice.zone, practice.clients)
+    )
+  } by {
+    calls.same_owed(entry.tally, found, sorted, tallies, practice.zone, practice.clients)
+  }
+}
+
 // Charges each tally in turn, out of what the earlier ones left of their client's cap for the day.
 // `made_up` has the minutes to add to each.
 fn charge_in_order(tallies: [Tally], made_up: [Size], clients: Map<Text, Terms>) -> List<Entry> {
@@ -233,6 +338,7 @@ fn charge_in_order(tallies: [Tally], made_up: [Size], clients: Map<Text, Terms>)
     times_billed(result, minute) == tally.times_counted(tallies, minute)
   }
 
+  claim every i in 0..tallies.size { result[i].charge.made_up == made_up[i] }
   claim keeps_caps(result, clients)
   claim every entry in result { is_rounded_once(entry, clients) }
   claim every entry in result {
@@ -251,6 +357,7 @@ fn charge_in_order(tallies: [Tally], made_up: [Size], clients: Map<Text, Terms>)
       (used.get(day) else 0) == minutes_billed(entries, day.0, day.1)
     }
 
+    invariant every i in 0..done { entries[i].charge.made_up == made_up[i] }
     invariant keeps_caps(entries, clients)
     invariant every entry in entries { is_rounded_once(entry, clients) }
     invariant every entry in entries { follows_terms(entry, clients) }
@@ -284,6 +391,11 @@ fn bill_runs(practice: Practice, all: [Run], confirmed: [Run]) -> Bill {
   claim bills_kept_minutes(result, all)
   claim is_awarded_fairly(result, all)
   claim lists_left_on(result, all)
+  claim if runs.are_nested(all) {
+    makes_up_calls(result.entries, result.set_aside, all, practice)
+  }
+
+  claim adds_only_to_calls(result.entries, practice.clients)
 
   // This order decides which entry a cap cuts, and that isn't announced, so spelling mustn't count.
   ordered = all.sorted_by(run => (run.start, names.by_sound(run.task)))
@@ -300,9 +412,14 @@ fn bill_runs(practice: Practice, all: [Run], confirmed: [Run]) -> Bill {
 
   // Travel comes last, so that it never crowds work out of a capped day.
   tallies.sort_by(each => each.task.activity == :travel)
-  made_up = calls.shortfalls(sifted.sessions, tallies, practice.zone, practice.clients)
+  timed_calls = calls.with_minimum(sifted.sessions, practice.clients)
+  proof sessions_stand_for_runs(timed_calls, sifted, all, practice.clients)
+  proof calls.gathered_are_filed(tallies, practice.zone, practice.clients)
+  made_up = calls.shortfalls(timed_calls, tallies, practice.zone, practice.clients)
   var entries = charge_in_order(tallies, made_up, practice.clients)
+  spec charged = entries
   entries.sort_by(entry => (entry.tally.date, entry.tally.began))
+  proof entries_stand_for_tallies(entries, charged, tallies, made_up, timed_calls, practice)
   Bill { entries, set_aside: sifted.set_aside, left_on: trips.left_on(sifted.sessions) }
 }
 
@@ -356,6 +473,14 @@ pub fn bill(practice: Practice, timers: [Timer]) -> Bill {
       entry.tally.follows_calendar(practice.zone, practice.clients)
     }
   }
+
+  // Each short call is made up to its client's minimum, once, in the entry that has its first paid
+  // minute. Nothing is added to work or travel, or for a client with no minimum.
+  claim if succeeds {
+    makes_up_calls(result.entries, result.set_aside, runs.join(timers), practice)
+  }
+
+  claim if succeeds { adds_only_to_calls(result.entries, practice.clients) }
 
   // A task has one entry for each day, which is rounded once.
   claim if succeeds { has_no_repeats(result.entries) }

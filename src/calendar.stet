@@ -101,6 +101,17 @@ fn first_piece(span: Span, local: Zone, office: OfficeHours) -> Piece {
   Piece { span: Span { start: span.start, stop }, date, is_after_hours: is_closed }
 }
 
+// The pieces go from `start` to `stop`, each beginning where the one before it ends.
+pub spec fn reaches(pieces: [Piece], start: Minute, stop: Minute) -> Bool {
+  reached(pieces, start, pieces.size) == stop and every i in 0..pieces.size {
+    start <= pieces[i].span.start and pieces[i].span.start == reached(pieces, start, i)
+  }
+}
+
+pub spec fn reached(pieces: [Piece], start: Minute, count: Int) -> Minute {
+  if 0 < count <= pieces.size { pieces[count - 1].span.stop } else { start }
+}
+
 // Cuts a span at midnight, where the office opens and closes, and where the clocks change.
 pub fn cut(span: Span, local: Zone, office: OfficeHours) -> List<Piece> {
   claim every minute: Minute {
@@ -108,6 +119,7 @@ pub fn cut(span: Span, local: Zone, office: OfficeHours) -> List<Piece> {
   }
 
   claim every piece in result { piece.agrees_with(local, office) }
+  claim reaches(result, span.start, span.stop)
 
   var pieces = List<Piece>(), start = span.start
   while start < span.stop {
@@ -115,6 +127,8 @@ pub fn cut(span: Span, local: Zone, office: OfficeHours) -> List<Piece> {
       pieces.count(piece => piece.span.has(minute))
         == if span.start <= minute < start { 1 } else { 0 }
     }
+
+    invariant reaches(pieces, span.start, start)
 
     piece = first_piece(Span { start, stop: span.stop }, local, office)
     start = piece.span.stop

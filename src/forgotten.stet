@@ -65,7 +65,7 @@ pub spec fn is_set_aside(run: Run, set_aside: [SetAside]) -> Bool {
   set_aside.any(item => item.run == run)
 }
 
-spec fn is_same(session: Session, run: Run) -> Bool {
+pub spec fn is_same(session: Session, run: Run) -> Bool {
   session.task == run.task and session.span.start == run.start and run.stop == session.span.stop
 }
 

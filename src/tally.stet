@@ -49,7 +49,11 @@ pub spec fn Tally.agrees_with(self, local: Zone, office: OfficeHours) -> Bool {
 
 // The office hours are those of the tally's own client.
 pub spec fn Tally.follows_calendar(self, local: Zone, clients: Map<Text, Terms>) -> Bool {
-  if clients.get(@task.client) is some(agreed) { @agrees_with(local, agreed.office_hours) }
+  if clients.get(@task.client) is some(agreed) {
+    @agrees_with(local, agreed.office_hours)
+  } else {
+    @spans.is_empty()
+  }
 }
 
 spec fn Tally.is_deserved(self, sessions: [Session]) -> Bool {
