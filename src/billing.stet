@@ -291,8 +291,6 @@ proof fn sessions_stand_for_runs(
 
   require calls.are_outermost(found, sifted.sessions, clients)
   claim if runs.are_nested(all) { are_calls(found, all, sifted.set_aside, clients) }
-
-  prove if runs.are_nested(all) { calls.are_nested(sifted.sessions) }
 }
 
 proof fn entries_stand_for_tallies(
@@ -319,7 +317,6 @@ proof fn entries_stand_for_tallies(
   claim adds_shortfalls(entries, found, practice)
 
   spec sorted = entries.map(entry => entry.tally)
-  prove calls.have_same_members(sorted, tallies)
   prove every entry in entries {
     entry.charge.made_up == found.sum(
       call => calls.owed_to(entry.tally, call, sorted, practice.zone, practice.clients)
@@ -414,7 +411,6 @@ fn bill_runs(practice: Practice, all: [Run], confirmed: [Run]) -> Bill {
   tallies.sort_by(each => each.task.activity == :travel)
   timed_calls = calls.with_minimum(sifted.sessions, practice.clients)
   proof sessions_stand_for_runs(timed_calls, sifted, all, practice.clients)
-  proof calls.gathered_are_filed(tallies, practice.zone, practice.clients)
   made_up = calls.shortfalls(timed_calls, tallies, practice.zone, practice.clients)
   var entries = charge_in_order(tallies, made_up, practice.clients)
   spec charged = entries

@@ -128,8 +128,6 @@ pub fn cut(span: Span, local: Zone, office: OfficeHours) -> List<Piece> {
         == if span.start <= minute < start { 1 } else { 0 }
     }
 
-    invariant reaches(pieces, span.start, start)
-
     piece = first_piece(Span { start, stop: span.stop }, local, office)
     start = piece.span.stop
     pieces.push(piece)

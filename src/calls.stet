@@ -156,18 +156,6 @@ pub spec fn are_filed(tallies: [Tally], local: Zone) -> Bool {
     }
 }
 
-pub proof fn gathered_are_filed(tallies: [Tally], local: Zone, clients: Map<Text, Terms>) {
-  require every j in 0..tallies.size {
-    every i in 0..j {
-      tallies[i].date != tallies[j].date or tallies[i].task != tallies[j].task
-    }
-  }
-
-  require every minute: Minute { tally.times_counted(tallies, minute) <= 1 }
-  require every each in tallies { each.follows_calendar(local, clients) }
-  claim are_filed(tallies, local)
-}
-
 // Where each task's tally for each date is.
 type Places = Map<(Date, Task), Size>
 
@@ -327,10 +315,6 @@ pub fn shortfalls(
       added[i] == calls[..done].sum(seen => owed_to(tallies[i], seen, tallies, local, clients))
     }
 
-    invariant if calls.all(each => is_made_up(each.task, clients)) {
-      every i in 0..tallies.size { added[i] == 0 or is_made_up(tallies[i].task, clients) }
-    }
-
     agreed = clients[call.task.client]
     minimum = agreed.minimum_call else panic("these calls have a minimum")
     Measure { length, first } = measure(call, tallies, places, local, agreed) else continue
@@ -343,25 +327,6 @@ pub fn shortfalls(
 pub spec fn have_same_members(a: [Tally], b: [Tally]) -> Bool {
   (every one in a { b.any(other => identical(one, other)) })
     and every one in b { a.any(other => identical(one, other)) }
-}
-
-proof fn same_paid_minutes(
-  task: Task,
-  start: Minute,
-  stop: Minute,
-  a: [Tally],
-  b: [Tally],
-  local: Zone,
-  agreed: Terms,
-) {
-  require have_same_members(a, b)
-  claim paid_minutes(task, start, stop, a, local, agreed)
-    == paid_minutes(task, start, stop, b, local, agreed)
-  decreases stop - start
-
-  if start < stop {
-    same_paid_minutes(task, start, stop - 1, a, b, local, agreed)
-  }
 }
 
 // The order of the tallies makes no difference.
@@ -379,8 +344,5 @@ pub proof fn same_owed(
 
   if calls.last() is some(last) {
     same_owed(own, calls[..calls.size - 1], a, b, local, clients)
-    if clients.get(last.task.client) is some(agreed) {
-      same_paid_minutes(last.task, last.span.start, last.span.stop, a, b, local, agreed)
-    }
   }
 }
