@@ -63,12 +63,9 @@ None.
 - Minutes that rounding or a minimum adds are at the ordinary rate, unless the whole entry is after
   hours or travel. Within an entry, rounding down and the cap remove added minutes first, then
   after-hours minutes, and then ordinary ones.
-- Each call is made up to its client's minimum separately. Its length is the minutes that it got and
-  that the client pays for, before the cap, and a call with none gets nothing. What's added goes to the
-  entry that has the first of those minutes.
-- A call lasts as long as its task has a timer going that isn't set aside. So two calls on one task with
-  no gap between them are one call, by rule 4. A call whose timer she stops, and restarts after a gap, is
-  two, even if another timer fills the gap.
+- For a minimum, a call lasts as long as its task has a timer going that isn't set aside. So two calls on
+  one task with no gap between them are one call, by rule 4. A call whose timer she stops, and restarts
+  after a gap, is two, even if another timer fills the gap. Its length is measured before the cap.
 - Minutes that a minimum adds use up the daily cap, as those that rounding adds do. So on a capped day
   they can leave less for that client's later entries, whose real minutes stay the same.
 - Holidays are ordinary days.

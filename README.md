@@ -76,10 +76,12 @@ with # are skipped. Times are whole minutes, written like 9 AM, 2:30 PM, 14:30, 
     After hours: 150 percent
     Office hours: 9 AM to 5 PM
     Working days: Monday to Friday
+    Minimum call: 12 minutes
 
 The time zone and each client's hourly rate are required. If you leave out the others, there's no
-cap, travel and after-hours work are at 100 percent of the rate, and the rest are as shown. Rounding
-can be up, nearest or down. Use 0 percent for time that the client doesn't pay for.
+cap or minimum, travel and after-hours work are at 100 percent of the rate, and the rest are as shown.
+Rounding can be up, nearest or down. Use 0 percent for time that the client doesn't pay for. An
+increment or a minimum can be from 1 minute to 24 hours.
 
 ## The timers file
 
@@ -113,12 +115,26 @@ above the fee, there's no such entry, or the entry already has such a line.
    hours long and was running at 4 AM. If a long one is right, add "confirmed" to each of its parts.
 3. Each minute goes to one timer. Work and calls replace travel, and otherwise the timer that began
    last is the interruption, and gets it.
-4. A task's minutes for the day are added up and rounded once, and then the daily cap applies.
+4. If the client has a minimum, each shorter call is made up to it.
+5. A task's minutes for the day are added up and rounded once, and then the daily cap applies.
 
 Setting a timer aside has one limit: time that it shares with another timer for the same task is
 billed. That's right for an honest hour on Tuesday, inside a timer that's been on since Monday. But two
 forgotten timers can bill it too: one from 9 AM to 11 PM and one left on from 5 PM bill 6 hours. The
 warning says how much still counted, and to check both timers.
+
+## A minimum for each call
+
+Each call is made up separately, even when one entry has several. So with a minimum of 12 minutes,
+calls of 3 and 20 minutes on one task make 32, which round up to 36. The entry then says:
+
+> The minimum of 12 minutes for each call added 9 minutes. Rounding to increments of 6 minutes added 4 minutes.
+
+A call's length is the minutes that it got and that the client pays for, and a call with none gets
+nothing. It's still one call if it's interrupted, has overlapping timers or crosses midnight, and what's
+added goes to the entry with the first of those minutes. Added minutes are priced like those that rounding
+adds, and take no real minute from another timer. Rounding down or the cap can still bill less than the
+minimum. Work and travel have none.
 
 ## Things to check
 
@@ -140,6 +156,8 @@ In your own project, run `stet add DIR firm/billable`, with this folder as DIR, 
 `bill` takes a `Practice` and a list of `Timer`s, and returns the entries and the timers that you should
 check. `explain` gives one entry's sentences, `warnings` what to check, and `read_aloud` all of it.
 `read_terms` and `read_timers` read the two formats, and `write_csv` writes the rows.
+
+A client's minimum is `minimum_call` in its `Terms`, and what that added to an entry is `charge.made_up`.
 
 `write_down` lowers a bill's fees. An entry's `charge.fee` is then the lowered fee, and `written_down`
 is what was taken off. `read_bill` bills a timers file and applies its write-downs. `read_timers` refuses
@@ -176,7 +194,7 @@ client has no terms. The rest is proved of every bill that it returns, in any ti
 
 **Of the timers as they were given:**
 
-- No real minute is in two entries, or twice in one. Rounding's extra minutes aren't real minutes.
+- No real minute is in two entries, or twice in one. Those that rounding or a minimum adds aren't real.
 - Each of an entry's real minutes was timed for that entry's task.
 - Each timed minute is in some entry, or else in a set-aside timer for the task that timed it.
 - A minute never counts as travel if work or a call was being timed in it, unless a timer for that
@@ -204,8 +222,12 @@ client has no terms. The rest is proved of every bill that it returns, in any ti
 
 - An entry's real minutes all fell on its date, in the practice's zone. A trip's all count as travel,
   and the others are after hours just when they're outside the office hours in that client's terms.
-- A task has at most one entry for each date. Unpaid time is left out, and the rest is rounded to whole
-  increments in the client's direction, by less than one.
+- A minimum adds to an entry just what each call falls short by, for the calls whose first paid minute
+  it has. A call is a joined timer that isn't set aside, with any for its task that lie inside it, and
+  its length is the minutes that it got and that the client pays for. Nothing is added to work or travel,
+  or for a client with no minimum. All that's proved here of real minutes holds whatever the minimums.
+- A task has at most one entry for each date. Unpaid time is left out, and the rest, with what a minimum
+  added, is rounded to whole increments in the client's direction, by less than one.
 - A client's entries for one date never bill more minutes than its cap. An entry is cut only if that
   day has no room for another increment.
 - The billed minutes are divided between the rates as NOTES.md says. The fee is each of them at its
@@ -230,6 +252,8 @@ These are only tested:
 - Which names are the same, and that their spelling changes no minutes or money but by an announced tie.
 - Which of two timers that began in the same minute wins or is named for a trip, and which entry a cap
   cuts first.
+- That taking the minimums away leaves every real minute where it was, and changes no entry for a client
+  that had none.
 - The order of the entries, and what each one says it gave up to other tasks.
 - The sentences and their totals, including that each thing to check is announced, once and in order,
   and that she's told of any minutes in a set-aside timer that still counted for its task.
@@ -241,4 +265,5 @@ Generated bills are compared with a separate model that goes a minute at a time.
 the longest timer, the names and every term, on days with and without clock changes. Such bills are
 also read aloud and written as CSV, and their timers are typed and read back. They're also written
 down and divided into statements, whose printed amounts are added up. A script runs 200,000 timers
-through the built program, which takes about two seconds, and then as many write-downs.
+through the built program, which takes about two seconds, and then as many write-downs, and as many
+short calls.
