@@ -123,6 +123,11 @@ billed. That's right for an honest hour on Tuesday, inside a timer that's been o
 forgotten timers can bill it too: one from 9 AM to 11 PM and one left on from 5 PM bill 6 hours. The
 warning says how much still counted, and to check both timers.
 
+Step 3 has a limit too. If a task's timers touch or overlap, then once only one is left going, it
+counts as having begun when the first did. Say that you draft from 9 to 10, start another client's timer
+at 9:30, and start drafting again at 9:59. From 10, the other client's timer gets the minutes for as long
+as it runs, and you aren't warned. So stop a timer when you leave its task.
+
 ## A minimum for each call
 
 Each call is made up separately, even when one entry has several. So with a minimum of 12 minutes,
@@ -133,8 +138,9 @@ calls of 3 and 20 minutes on one task make 32, which round up to 36. The entry t
 A call's length is the minutes that it got and that the client pays for, and a call with none gets
 nothing. It's still one call if it's interrupted, has overlapping timers or crosses midnight, and what's
 added goes to the entry with the first of those minutes. Added minutes are priced like those that rounding
-adds, and take no real minute from another timer. Rounding down or the cap can still bill less than the
-minimum. Work and travel have none.
+adds, and take no real minute from another timer. They do use up the daily cap, which can then cut more
+from that client's other entries. Rounding down or the cap can still bill less than the minimum. Work and
+travel have none.
 
 ## Things to check
 
@@ -192,29 +198,35 @@ expect billable.explain(bill.entries[0], zone)
 `bill` passes its call on to `billing.bill` in src/, which is proved to refuse timers only if one's
 client has no terms. The rest is proved of every bill that it returns, in any time zone.
 
+A real minute is one on the clock, and not one that rounding or a minimum adds. It can be in an entry and
+still go unpaid, because of a rate of 0 percent, rounding down or the cap.
+
 **Of the timers as they were given:**
 
-- No real minute is in two entries, or twice in one. Those that rounding or a minimum adds aren't real.
+- No real minute is in two entries, or twice in one.
 - Each of an entry's real minutes was timed for that entry's task.
 - Each timed minute is in some entry, or else in a set-aside timer for the task that timed it.
 - A minute never counts as travel if work or a call was being timed in it, unless a timer for that
   work or call was set aside over that minute.
 - Stopping and restarting a timer without a gap leaves the whole bill exactly as it was, with all that
-  it lists to check, provided that both parts have the same task, and both are confirmed or neither is.
+  it lists to check. Both parts have to match the original in their task, and in whether they're
+  confirmed.
 - A timer of under a minute is left off the list to check just when a longer one for its task starts at,
   runs through or stops at that time. Adding one changes nothing else in the bill.
 
 **Of the timers once they're joined:**
 
-- In every minute, a task has as many joined timers going as it had timers. None stops where another
-  for its task starts, and where two overlap, the one that started later stops no later.
-- One is set aside just when step 2 above says so, by the practice's own limit and clock, and with
+Joining removes restarts, and where a task's timers overlap, each stop ends the latest start. So 9 to 11
+and 10 to noon become 9 to noon and 10 to 11. These rules may not hold of such timers as you typed them.
+"How timers become entries" says what that can do to a bill.
+
+- Joining works that way, and never changes how many timers a task has going in any minute.
+- A timer is set aside just when step 2 above says so, by the practice's own limit and clock, and with
   the right reason. One that needs confirming is kept only if a confirmed timer for its task started
   when it did, and one stopped when it did.
-- A minute is in an entry just when one of the others was going in it. So those that are set aside
-  bill nothing and take nothing. That's not always so of a timer as it was typed, if it overlaps
-  another for its own task. That's the limit under "How timers become entries".
-- Work and calls get a minute before travel, and otherwise no timer that began later is passed over.
+- A minute is in an entry just when a timer that isn't set aside was going in it. Set-aside timers bill
+  nothing and take nothing.
+- Work and calls get a minute before travel, and otherwise the timer that began last gets it.
 - A trip is listed to check just when its first minute lies in a work timer that began earlier, and
   neither is set aside. It names such a timer, and none of the others began later.
 
@@ -222,10 +234,10 @@ client has no terms. The rest is proved of every bill that it returns, in any ti
 
 - An entry's real minutes all fell on its date, in the practice's zone. A trip's all count as travel,
   and the others are after hours just when they're outside the office hours in that client's terms.
-- A minimum adds to an entry just what each call falls short by, for the calls whose first paid minute
-  it has. A call is a joined timer that isn't set aside, with any for its task that lie inside it, and
-  its length is the minutes that it got and that the client pays for. Nothing is added to work or travel,
-  or for a client with no minimum. All that's proved here of real minutes holds whatever the minimums.
+- Each short call is made up to its client's minimum once, in the entry that has its first paid minute.
+  Its length is the minutes that it got and that the client pays for, and a call with none gets nothing.
+  A call is a joined timer that isn't set aside, with any for its task that lie inside it.
+- A minimum adds nothing else: nothing to work or travel, and nothing for a client that has none.
 - A task has at most one entry for each date. Unpaid time is left out, and the rest, with what a minimum
   added, is rounded to whole increments in the client's direction, by less than one.
 - A client's entries for one date never bill more minutes than its cap. An entry is cut only if that
@@ -239,9 +251,9 @@ client has no terms. The rest is proved of every bill that it returns, in any ti
   its amount, or else the whole fee. Write-downs are refused just when one has no entry, is above the
   fee, or is an entry's second.
 - Choosing keeps just the entries for the `Choice`'s client and days, unchanged and in order.
-- A statement's lines are made from a list that has just those of them that bill minutes, without the
-  tasks that they gave up time to. Over all clients, and periods that cover each day once, the fees in
-  those lists add up to the whole bill, to the cent. Putting them into words is only tested.
+- A statement is made from just the chosen entries that bill minutes, with nothing about the tasks that
+  they gave up time to. Over all clients, and periods that cover each day once, those entries' fees add
+  up to the whole bill, to the cent. The words and totals that are printed are only tested.
 
 **Where the proofs stop.** They begin at the `Practice`, the `Timer`s, the `WriteDown`s and the `Choice`,
 and end at the entries. They take the zone's offsets from Stet's time zone data. They say nothing of a
