@@ -49,3 +49,61 @@ Each of these follows NOTES.md, so none is counted as a bug, but each could cost
    "Review?", Acme's "Smith" and "review" are printed that way on Acme's statement.
 7. **"Midnight on" a date is that date's start.** So "8 PM to midnight on 2027-01-05" bills 4 hours, with
    nothing to check, even if she meant the end of the 5th.
+
+## 2027-01-07, a second look at the same program (dbbb3c9)
+
+Two small bugs were found, both in names. The examples use the clients, rates and date of the review above.
+
+### Bugs
+1. **A name with a dotless ı doesn't match itself in capitals, so one task is rounded twice.**
+
+       9 AM to 9:02 AM; Acme; Yılmaz; work; drafting
+       9:02 AM to 9:04 AM; Acme; YILMAZ; work; drafting
+
+   The right answer is one entry, for 6 minutes and 30 dollars, as it is with Müller and MÜLLER. README.md
+   says that names are the same if they differ only by capitals, and rule 8 of NOTES.md that such a spelling
+   never changes the money. The program made two entries and billed 60 dollars, with nothing to check.
+   İnce and ince also make two entries. And terms for both Yılmaz and YILMAZ are accepted, at different
+   rates, though terms for one client twice should be refused.
+2. **The CSV adds an apostrophe to a name that begins with an apostrophe and a number.** That's how
+   lawyers name a patent. With `--csv`:
+
+       9 AM to 10 AM; Acme; '456 patent; work; claim chart
+
+   The matter should be `'456 patent`, as it is in the spoken bill and the statement. README.md says that
+   the spelling is kept, and NOTES.md only adds an apostrophe to a name that could run as a formula, which
+   this can't. The CSV has `''456 patent`, so a billing system gets a matter that she never typed. The same
+   goes for `'23 audit` and `'90s leases`, but not for `'t Hooft` or `'456` alone.
+
+### What was tried
+- 24,000 random spoken bills, word for word, against a new model written outside the project. That covers
+  each explanation, each thing to check, their order, and choices of client and period. They were in 597
+  zones, around each one's own clock changes. All but 138 agreed. Of those, 133 were in Canada, Cuba,
+  Moldova and Morocco, where the model's older zone data (2025b, against 2026f) has other clock changes.
+  The other 5 were on nights when the clocks skipped 4 AM, which the program fairly counts as overnight.
+- Each letter outside ASCII against its other case, and about 60 matter numbers and names through the CSV.
+- Line numbers with six kinds of line end, odd amounts, lengths and options, UTF-16 and Windows-1252, and
+  odd file names. Closed, slow and non-blocking output, and slow input. No warning was lost silently.
+- A million timers (10 seconds, 2 GB), 20,000 under one date, 50,000 in one tie, 100,000 clients, a line of
+  5 MB, and a confirmed timer of 7,000 years. The library at its first and last minutes.
+
+### For the owner to decide
+None of these goes against the written rules, and the first five give her nothing to check.
+
+1. **A month's statement can bill a timer that was left on, without the warning.** Acme's work runs from
+   9 PM on January 31 to 3 AM, and Baker's train from 10 PM to 2 AM. February's statement bills Acme 900
+   dollars. The warning about the trip comes only with January, when the trip began, as the ticket asked.
+2. **A line that's pasted twice can move money between clients.** Acme's drafting is timed from 9 to 10
+   and from 10 to noon, and Baker's review from 9:30 to 11:30. Acme pays 300 dollars and Baker 480. With
+   the line for 10 to noon there twice, Acme pays 750 and Baker 120.
+3. **A restart at midnight, below the same date, lands a day early.** After "11 PM to midnight", a line
+   for "midnight to 1 AM" is billed at the start of that same day, under its cap and office hours.
+4. **"After hours: 450" is read as 450 percent,** even if she meant dollars, as "Rate: 300" does. Two
+   evening hours for Acme then cost 2,700 dollars, and not 900. The explanation does give the percentage.
+5. **Of a repeated option, only the last counts.** If only Acme has entries, `--client Acme --client Baker`
+   says "There is nothing to bill."
+6. **A confirmed timer is set aside if a short, unconfirmed one overlaps its end.** Work from 8 AM to 6 PM,
+   confirmed, and the same task from 5:59 to 6:30 PM bill 30 dollars in all. It's announced.
+7. **A line with an invisible character can be refused for a reason that she can't hear.** If two months'
+   files are joined, and the second has a byte-order mark, its "Date:" line gets "A timer has five parts".
+   So does a line with only a zero-width space. Nothing is billed.
