@@ -718,3 +718,95 @@ test "a minimum of no minutes is a mistake on its line" with scenarios {
     }
   })
 }
+
+const plain_terms = """
+  Time zone: America/Chicago
+  Client: Acme
+  Rate: 300 dollars
+  Client: Baker
+  Rate: 240 dollars
+  """
+
+test "going back to a task whose timer is still running is announced" with scenarios {
+  with_example(() => {
+    timers = """
+      Date: 2027-01-04
+      9 AM to 10 AM; Acme; Merger; work; drafting
+      9:30 AM to 11:30 AM; Baker; Lease; work; review
+      9:59 AM to noon; Acme; Merger; work; drafting
+      """
+    expect run_file(timers, "", plain_terms) == CommandResult {
+      stdout: """
+        The total is 810 dollars, for 3 hours and 6 minutes.
+        Acme is billed 330 dollars, for 1 hour and 6 minutes.
+        Baker is billed 480 dollars, for 2 hours.
+
+        You have 1 thing to check.
+        A timer began while another for its task was still running, so time may have gone to the wrong task. It is work for Acme on Merger, drafting. It began at 9:59 AM on Monday, January 4, 2027. Correct the two so that they do not overlap.
+
+        Monday, January 4, 2027 has 2 entries.
+        Entry 1. This is work for Acme on Merger, drafting. It comes to 330 dollars, for 1 hour and 6 minutes. You spent 1 hour and 1 minute, in 3 parts between 9 AM and noon. It gave up 1 hour and 59 minutes to work for Baker on Lease, review. Rounding to increments of 6 minutes added 5 minutes.
+        Entry 2. This is work for Baker on Lease, review. It comes to 480 dollars, for 2 hours. You spent 1 hour and 59 minutes, in 2 parts between 9:30 AM and 11:30 AM. It gave up 1 minute to work for Acme on Merger, drafting. Rounding to increments of 6 minutes added 1 minute.
+
+        """,
+    }
+  })
+}
+
+test "a restart with no gap isn't announced, nor a second timer with no other task going"
+    with scenarios {
+  with_example(() => {
+    timers = """
+      Date: 2027-01-04
+      9 AM to 10 AM; Acme; Merger; work; drafting
+      9:30 AM to 11:30 AM; Baker; Lease; work; review
+      10 AM to noon; Acme; Merger; work; drafting
+      11:30 AM to 12:30 PM; Acme; Merger; work; drafting
+      """
+    expect run_file(timers, "", plain_terms) == CommandResult {
+      stdout: """
+        The total is 930 dollars, for 3 hours and 30 minutes.
+        Acme is billed 450 dollars, for 1 hour and 30 minutes.
+        Baker is billed 480 dollars, for 2 hours.
+
+        Monday, January 4, 2027 has 2 entries.
+        Entry 1. This is work for Acme on Merger, drafting. It comes to 450 dollars, for 1 hour and 30 minutes. You spent 1 hour and 30 minutes, in 2 parts between 9 AM and 12:30 PM. It gave up 2 hours to work for Baker on Lease, review.
+        Entry 2. This is work for Baker on Lease, review. It comes to 480 dollars, for 2 hours. You spent 2 hours, from 9:30 AM to 11:30 AM.
+
+        """,
+    }
+  })
+}
+
+test "a second timer is announced last and once, in a period that its task's timers reach"
+    with scenarios {
+  with_example(() => {
+    timers = """
+      Date: 2027-01-29
+      9 AM to 10 AM; Acme; Merger; work; drafting
+      9:30 AM to 11:30 AM; Baker; Lease; work; review
+      9:59 AM to noon; Acme; Merger; work; drafting
+      Date: 2027-01-31
+      10 PM to 11:30 PM; Acme; Merger; work; drafting
+      11 PM to 12:30 AM on 2027-02-01; Baker; Lease; work; review
+      11:20 PM to 1 AM on 2027-02-01; Acme; Merger; work; drafting
+      11:20 PM to 11:25 PM; Acme; Merger; work; drafting
+      Date: 2027-02-01
+      9 AM to 9 AM; Acme; Merger; call; voicemail
+      """
+    expect run_file(timers, "--client Baker --from 2027-02-01", plain_terms) == CommandResult {
+      stdout: """
+        The total is 120 dollars, for 30 minutes.
+        Baker is billed 120 dollars, for 30 minutes.
+
+        You have 2 things to check.
+        A timer started and stopped in the same minute, and is not billed. It is a call for Acme on Merger, voicemail. It was at 9 AM on Monday, February 1, 2027. To bill it, give it a later stop time.
+        A timer began while another for its task was still running, so time may have gone to the wrong task. It is work for Acme on Merger, drafting. It began at 11:20 PM on Sunday, January 31, 2027. Correct the two so that they do not overlap.
+
+        Monday, February 1, 2027 has 1 entry.
+        Entry 1. This is work for Baker on Lease, review. It comes to 120 dollars, for 30 minutes. You spent 30 minutes, from midnight to 12:30 AM.
+
+        """,
+    }
+  })
+}
