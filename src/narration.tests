@@ -302,3 +302,45 @@ test "a set-aside timer's warning still tells of minutes that counted outside th
   said = warnings(bill, Zone.new_utc(), Period { from: january(5) })
   expect said == warnings(bill, Zone.new_utc()) and said[0].contains("1 hour of that time")
 }
+
+type Step = Int where 0 <= it <= 5
+
+// These crowd three tasks into two hours, and none is long enough to be set aside.
+data Crowded { task: sheets.Few, start: Step, length: Step }
+
+fn Crowded.timer(self) -> Timer {
+  task = [drafting, research, riding][@task]
+  timer(task, at(9, @start * 10), at(9, (@start + @length + 1) * 10))
+}
+
+// Whether `late`, as she typed it, should have had some of the minutes that `got` has.
+fn was_passed_over(late: Timer, got: Tally, typed: [Timer]) -> Bool {
+  if got.task == late.task or (late.task == riding and got.task != riding) { return false }
+  for span in got.spans {
+    for minute in span.start..span.stop {
+      going = typed.filter(each => each.start <= minute < (each.stop else (minute + 1)))
+      if going.has(late) and going.all(each => each.task != got.task or each.start < late.start) {
+        return true
+      }
+    }
+  }
+
+  false
+}
+
+test "a timer only loses time to an earlier one with a warning, unless it's a restart" (
+  drawn: [Crowded; 5],
+) {
+  typed = drawn.map(each => each.timer())
+  bill = bill_for(typed)
+  said = warnings(bill, Zone.new_utc())
+  for late in typed {
+    if typed.any(each => each.task == late.task and each.stop == late.start) { continue }
+    if bill.entries.any(entry => was_passed_over(late, entry.tally, typed)) {
+      began = words.time_and_date_at(Zone.new_utc(), late.start)
+      expect said.any(
+        warning => warning.contains("It is {task_name(late.task)}. It began at {began}.")
+      )
+    }
+  }
+}
