@@ -17,7 +17,7 @@ None.
    shares with another timer for its own task, which is billed, with a warning.
 8. Spelling a name in any of the ways that README.md lists never changes the minutes or money billed,
    unless it settles an announced tie.
-9. The warnings about trips and about timers of under a minute change no entry.
+9. The warnings about trips, timers of under a minute and a task's second timer change no entry.
 10. A statement never names another client, or its matters or work, except in words that she typed for
     this one.
 11. Choosing a client or a period never changes an entry. All clients' statements, over periods that
@@ -43,9 +43,13 @@ None.
 - A timer that starts and stops in the same minute bills nothing and makes no entry. She's warned once
   for each task and minute, unless a longer timer for that task, set aside or not, starts at, runs
   through or stops at that time.
-- The things to check are set-aside timers, then ties, then those trips, and then timers of under a
-  minute. The last two kinds are each in order of time, and then alphabetical as for ties. If the names
-  are the same too, work comes before a call, and a call before travel.
+- She's warned once for each task and minute in which a timer begins, if an earlier timer for that task
+  and any timer for another task are both running in that minute. That's judged after restarts are
+  joined, and without timers that are set aside or under a minute. Of two timers that began in the same
+  minute, neither is earlier.
+- The things to check are set-aside timers, then ties, then those trips, then timers of under a minute,
+  and then those second timers. The last three kinds are each in order of time, and then alphabetical as
+  for ties. If the names are the same too, work comes before a call, and a call before travel.
 - Where timers for one task overlap, each stop ends the latest start. So their shared minutes are a
   timer of their own, which is billed even if the longer one around it is set aside. So drafting from
   9 to 11, with a second timer left on from 9:30, bills from 9:30 to 11, and interrupts anything that

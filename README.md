@@ -28,6 +28,8 @@ then the chosen entries are kept. Totals and entry numbers count only those.
 Things to check keep their wording, and are narrowed by date alone, since correcting another client's
 timer can change this bill. You're told of a set-aside timer with any minute in the period (one that
 was never stopped runs forever), a tie in it, and a trip or a timer of under a minute that began in it.
+You're told of a task's second timer if the period has any minute of that task's timers that were
+running when it began.
 
 ## A statement to send
 
@@ -126,7 +128,9 @@ warning says how much still counted, and to check both timers.
 Step 3 has a limit too. If a task's timers touch or overlap, then once only one is left going, it
 counts as having begun when the first did. Say that you draft from 9 to 10, start another client's timer
 at 9:30, and start drafting again at 9:59. From 10, the other client's timer gets the minutes for as long
-as it runs, and you aren't warned. So stop a timer when you leave its task.
+as it runs. You're warned of that. But if you start drafting again at just 10, that's a restart with no
+gap: the other client gets those minutes too, and you aren't warned. So stop a timer when you leave its
+task.
 
 ## A minimum for each call
 
@@ -151,6 +155,8 @@ You're told of these, in this order:
 3. Each trip that began while a work timer was already running. The work is still billed in its place.
 4. Each timer that started and stopped in the same minute, and so bills nothing. You aren't told if a
    longer timer for its task starts at, runs through or stops at that time.
+5. Each timer that began while an earlier one for its task, and one for another task, were both running.
+   Time may have gone to the wrong task. You aren't told of a restart with no gap.
 
 NOTES.md has the finer rules.
 

@@ -8,6 +8,7 @@ import zone { Zone }
 import ./src/billing
 import ./src/calendar
 import ./src/choices
+import ./src/doubled
 import ./src/entries_csv
 import ./src/forgotten
 import ./src/instants
@@ -59,6 +60,7 @@ pub type Run = runs.Run
 pub type Doubt = forgotten.Doubt
 pub type LeftOn = trips.LeftOn
 pub type Instant = instants.Instant
+pub type Doubled = doubled.Doubled
 
 // Which part of a bill she wants.
 pub type Choice = choices.Choice

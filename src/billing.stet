@@ -2,6 +2,7 @@
 import time { Date }
 import zone { Zone }
 import ./calls
+import ./doubled { Doubled }
 import ./forgotten { SetAside }
 import ./instants { Instant }
 import ./names
@@ -34,6 +35,7 @@ pub data Bill {
   set_aside: List<SetAside>,
   left_on: List<LeftOn> = [],    // Trips that began while a work timer was running.
   instants: List<Instant> = [],  // Timers of under a minute that stand alone.
+  doubled: List<Doubled> = [],   // Timers that began while their task and another were being timed.
 }
 
 pub data UnknownClient { name: Text }
@@ -416,7 +418,12 @@ fn bill_runs(practice: Practice, all: [Run], confirmed: [Run]) -> Bill {
   spec charged = entries
   entries.sort_by(entry => (entry.tally.date, entry.tally.began))
   proof entries_stand_for_tallies(entries, charged, tallies, made_up, timed_calls, practice)
-  Bill { entries, set_aside: sifted.set_aside, left_on: trips.left_on(sifted.sessions) }
+  Bill {
+    entries,
+    set_aside: sifted.set_aside,
+    left_on: trips.left_on(sifted.sessions),
+    doubled: doubled.find(sifted.sessions),
+  }
 }
 
 // The timers can be in any order. Names are compared exactly.

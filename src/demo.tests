@@ -50,6 +50,19 @@ test "a caller is told of a desk timer left on during a trip, and of a timer of 
   expect billable.warnings(bill, practice.zone).size == 2
 }
 
+test "a caller is told of a timer that began while another for its task was running" {
+  practice = billable.read_terms("Time zone: UTC\nClient: Acme\nRate: 300")
+  text = """
+    Date: 2027-01-04
+    9 AM to 11 AM; Acme; Will; work; drafting
+    9:30 AM to noon; Acme; Will; call; heir
+    10 AM to noon; Acme; Will; work; drafting
+    """
+  doubled: billable.Doubled = billable.read_bill(text, practice).doubled[0]
+  expect doubled.task.description == "drafting"
+  expect time.parse("2027-01-04T10:00:00Z") == billable.moment_of(doubled.start)
+}
+
 test "a caller can write an entry down, in the file or by itself" {
   practice = billable.read_terms("Time zone: UTC\nClient: Acme\nRate: 300")
   text = "Date: 2027-01-04\n9 AM to 10 AM; Acme; Will; work; drafting"

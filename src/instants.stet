@@ -1,6 +1,6 @@
 // Finds timers that started and stopped in the same minute. They make no run, so nothing else would
 // mention them.
-import ./names { alphabetical }
+import ./names
 import ./runs
 import ./timers { Minute, Task, Timer }
 
@@ -14,9 +14,8 @@ pub spec fn Instant.is_lone_in(self, timers: [Timer]) -> Bool {
     )
 }
 
-// Names that differ only by capitals are equal alphabetically, so the exact ones come last.
 fn Instant.order(self) -> (Minute, List<(Text, Text)>, Int, Text, Text, Text) {
-  (@minute, alphabetical(@task), Int(@task.activity), @task.client, @task.matter, @task.description)
+  names.place_in_list(@minute, @task)
 }
 
 fn in_order(found: Set<Instant>) -> List<Instant> {

@@ -2,6 +2,7 @@
 import time { Date }
 import ./billing { Bill, Practice }
 import ./calendar { Period }
+import ./doubled { Doubled }
 import ./forgotten { Doubt }
 import ./instants { Instant }
 import ./narration
@@ -11,7 +12,7 @@ import ./sheets {
   DrawnPeriod, DrawnPractice, Place, Sheet, period_of, practice_of, timers_of, with_many_calls,
 }
 import ./terms { Terms }
-import ./timers { Task, Timer, moment_of }
+import ./timers { Span, Task, Timer, moment_of }
 import ./trips { LeftOn }
 
 // The model's times are minutes from the start of its place's two days.
@@ -227,6 +228,22 @@ fn model_instants(all: [Timer], first: Int) -> List<Instant> {
   found
 }
 
+fn model_doubled(kept: [Going], first: Int) -> List<Doubled> {
+  var found = List<Doubled>()
+  for late in kept.sorted_by(run => (run.start, names(run.task), Int(run.task.activity))) {
+    going = kept.filter(run => run.start <= late.start < run.stop)
+    own = going.filter(run => run.task == late.task)
+    if own.size == going.size or not own.any(run => run.start < late.start) { continue }
+    minutes = List
+      .filled_by(horizon, minute => minute)
+      .filter(minute => own.any(run => run.start <= minute < run.stop))
+    span = Span { start: first + minutes[0], stop: first + minutes[0] + minutes.size }
+    found.push_unique(Doubled { task: late.task, start: first + late.start, span })
+  }
+
+  found
+}
+
 fn outcomes_in(bill: Bill, first: Int) -> Outcomes {
   var actual = Outcomes()
   for entry in bill.entries {
@@ -275,6 +292,7 @@ fn compare_with_model(sheet: [sheets.Drawn], drawn: DrawnPractice) {
   expect actual.all(item => actual.count(x => x == item) == set_aside.count(x => x == item))
   expect bill.left_on == model_left_on(kept, days.first)
   expect bill.instants == model_instants(all, days.first)
+  expect bill.doubled == model_doubled(kept, days.first)
 }
 
 test "a bill matches the model" (sheet: Sheet, drawn: DrawnPractice) {
@@ -327,6 +345,9 @@ fn model_kept(bill: Bill, days: Days, period: Period) -> List<Bool> {
   kept
     + bill.left_on.map(item => within[item.start - days.first])
     + bill.instants.map(instant => within[instant.minute - days.first])
+    + bill.doubled.map(
+      item => within[item.span.start - days.first..item.span.stop - days.first].has(true)
+    )
 }
 
 test "a period keeps the model's things to check, word for word" (
@@ -336,7 +357,7 @@ test "a period keeps the model's things to check, word for word" (
 ) {
   practice = practice_of(drawn)
   period = period_of(ends, drawn.place)
-  bill = billing.bill(practice, timers_of(sheet, drawn.place))
+  bill = billing.bill(practice, timers_of(each(sheet, with_many_calls(sheet)), drawn.place))
   kept = model_kept(bill, days_of(drawn.place, practice), period)
   var expected = List<Text>()
   for index, warning in narration.warnings(bill, practice.zone) {

@@ -1,7 +1,7 @@
 // Says when two clients, matters or descriptions are the same, and how they're ordered.
 import text_search
 import unicode
-import ./timers { Task }
+import ./timers { Minute, Task }
 
 pub fn is_invisible(c: Char) -> Bool {
   c is '\u{ad}' | '\u{200b}'..='\u{200f}' | '\u{2060}' | '\u{feff}'
@@ -38,6 +38,15 @@ pub fn place_in_alphabet(name: Str) -> (Text, Text) {
 
 pub fn alphabetical(task: Task) -> List<(Text, Text)> {
   [task.client, task.matter, task.description].map(name => place_in_alphabet(name))
+}
+
+// The order for things to check. Names that differ only by capitals are equal alphabetically, so
+// the exact ones come last.
+pub fn place_in_list(
+  minute: Minute,
+  task: Task,
+) -> (Minute, List<(Text, Text)>, Int, Text, Text, Text) {
+  (minute, alphabetical(task), Int(task.activity), task.client, task.matter, task.description)
 }
 
 // Like `alphabetical`, but the same for every spelling of the task's names.

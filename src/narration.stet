@@ -6,6 +6,7 @@ import zone { Zone }
 import ./billing { Bill, Entry }
 import ./calendar { Period, date_at }
 import ./choices { Choice }
+import ./doubled { Doubled }
 import ./forgotten { SetAside }
 import ./instants { Instant }
 import ./runs { Run }
@@ -182,6 +183,16 @@ fn instant_warning(instant: Instant, local: Zone) -> Text {
   ].join(" ")
 }
 
+fn doubled_warning(item: Doubled, local: Zone) -> Text {
+  [
+    "A timer began while another for its task was still running, "
+      + "so time may have gone to the wrong task.",
+    sentence("It is {task_name(item.task)}"),
+    "It began at {words.time_and_date_at(local, item.start)}.",
+    "Correct the two so that they do not overlap.",
+  ].join(" ")
+}
+
 // Returns a paragraph for each guess in the period that the lawyer should check before she sends
 // the bill. Each is worded from the whole bill, so that it's the same whatever the period.
 pub fn warnings(bill: Bill, local: Zone, period: Period = Period {}) -> List<Text> {
@@ -209,6 +220,12 @@ pub fn warnings(bill: Bill, local: Zone, period: Period = Period {}) -> List<Tex
 
   for instant in bill.instants {
     if period.has(date_at(local, instant.minute)) { found.push(instant_warning(instant, local)) }
+  }
+
+  for item in bill.doubled {
+    if period.meets(item.span.start, item.span.stop, local) {
+      found.push(doubled_warning(item, local))
+    }
   }
 
   found
