@@ -810,3 +810,61 @@ test "a second timer is announced last and once, in a period that its task's tim
     }
   })
 }
+
+test "a statement that bills a timer left on during a trip comes with the warning" with scenarios {
+  with_example(() => {
+    timers = """
+      Date: 2027-01-31
+      9 PM to 3 AM on 2027-02-01; Acme; Merger; work; drafting
+      10 PM to 2 AM on 2027-02-01; Baker; Lease; travel; train
+      """
+    expect run_file(
+      timers,
+      "--statement --client Acme --from 2027-02-01 --to 2027-02-28",
+      plain_terms,
+    )
+      == CommandResult {
+        stdout: """
+          Statement for Acme, from February 1, 2027 to February 28, 2027.
+          The rate is 300 dollars an hour.
+          The total is 900 dollars, for 3.0 hours.
+
+          Merger comes to 900 dollars, for 3.0 hours.
+          February 1, 2027. Work: drafting. 3.0 hours. The fee is 900 dollars.
+
+          """,
+        stderr: "A work timer was already running when a trip began, and may have been left on. The trip is travel for Baker on Lease, train. It began at 10 PM on Sunday, January 31, 2027. The timer is work for Acme on Merger, drafting. If you had stopped working, correct its stop time.\n",
+      }
+  })
+}
+
+test "a period keeps a trip's warning by the work timer's minutes, and not by the trip's"
+    with scenarios {
+  with_example(() => {
+    timers = """
+      Date: 2027-01-04
+      11 PM to midnight; Acme; Merger; work; drafting
+      11:59 PM to 1 AM on 2027-01-05; Baker; Lease; travel; train
+      Date: 2027-01-05
+      11:59 PM to midnight; Acme; Merger; work; drafting
+      Date: 2027-01-06
+      midnight to 1 AM; Acme; Merger; work; drafting
+      12:30 AM to 2 AM; Baker; Lease; travel; train
+      """
+    expect run_file(timers, "--from 2027-01-05 --to 2027-01-05", plain_terms) == CommandResult {
+      stdout: """
+        The total is 270 dollars, for 1 hour and 6 minutes.
+        Baker is billed 240 dollars, for 1 hour.
+        Acme is billed 30 dollars, for 6 minutes.
+
+        You have 1 thing to check.
+        A work timer was already running when a trip began, and may have been left on. The trip is travel for Baker on Lease, train. It began at 12:30 AM on Wednesday, January 6, 2027. The timer is work for Acme on Merger, drafting. If you had stopped working, correct its stop time.
+
+        Tuesday, January 5, 2027 has 2 entries.
+        Entry 1. This is travel for Baker on Lease, train. It comes to 240 dollars, for 1 hour. You spent 1 hour, from midnight to 1 AM.
+        Entry 2. This is work for Acme on Merger, drafting. It comes to 30 dollars, for 6 minutes. You spent 1 minute, from 11:59 PM to midnight. Rounding to increments of 6 minutes added 5 minutes.
+
+        """,
+    }
+  })
+}
