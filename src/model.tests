@@ -201,13 +201,16 @@ fn model_charges(edit outcomes: Outcomes, days: Days, practice: Practice) {
   }
 }
 
-fn model_left_on(kept: [Going], first: Int) -> List<LeftOn> {
-  var found = List<LeftOn>()
+// Each trip that began during work is paired with the work that's named.
+fn model_left_on(kept: [Going], first: Int) -> List<(LeftOn, Going)> {
+  var found = List<(LeftOn, Going)>()
   for trip in kept.sorted_by(run => (run.start, names(run.task))) {
     if trip.task.activity != :travel { continue }
     desk = kept.filter(run => run.task.activity == :work and run.start < trip.start < run.stop)
     work = desk.first_where(run => not desk.any(other => beats(other, run))) else continue
-    found.push_unique(LeftOn { trip: trip.task, start: first + trip.start, work: work.task })
+    found.push_unique(
+      (LeftOn { trip: trip.task, start: first + trip.start, work: work.task }, work)
+    )
   }
 
   found
@@ -290,7 +293,7 @@ fn compare_with_model(sheet: [sheets.Drawn], drawn: DrawnPractice) {
   actual = set_aside_in(bill, days.first)
   expect actual.size == set_aside.size
   expect actual.all(item => actual.count(x => x == item) == set_aside.count(x => x == item))
-  expect bill.left_on == model_left_on(kept, days.first)
+  expect bill.left_on == model_left_on(kept, days.first).map(pair => pair.0)
   expect bill.instants == model_instants(all, days.first)
   expect bill.doubled == model_doubled(kept, days.first)
 }
@@ -329,7 +332,7 @@ fn is_within(date: Date, period: Period) -> Bool {
 }
 
 // Says of each of the whole bill's things to check, in order, whether it belongs to the period.
-fn model_kept(bill: Bill, days: Days, period: Period) -> List<Bool> {
+fn model_kept(bill: Bill, runs: [Going], days: Days, period: Period) -> List<Bool> {
   within = days.walls.map(wall => is_within(wall.date, period))
   is_later = (period.to else days.walls[horizon - 1].date) >= days.walls[horizon - 1].date
   var kept = set_aside_in(bill, days.first).map(((run, _)) => {
@@ -343,7 +346,7 @@ fn model_kept(bill: Bill, days: Days, period: Period) -> List<Bool> {
   }
 
   kept
-    + bill.left_on.map(item => within[item.start - days.first])
+    + model_left_on(runs, days.first).map(((_, work)) => within[work.start..work.stop].has(true))
     + bill.instants.map(instant => within[instant.minute - days.first])
     + bill.doubled.map(
       item => within[item.span.start - days.first..item.span.stop - days.first].has(true)
@@ -357,8 +360,10 @@ test "a period keeps the model's things to check, word for word" (
 ) {
   practice = practice_of(drawn)
   period = period_of(ends, drawn.place)
-  bill = billing.bill(practice, timers_of(each(sheet, with_many_calls(sheet)), drawn.place))
-  kept = model_kept(bill, days_of(drawn.place, practice), period)
+  all = timers_of(each(sheet, with_many_calls(sheet)), drawn.place)
+  bill = billing.bill(practice, all)
+  days = days_of(drawn.place, practice)
+  kept = model_kept(bill, model_runs(all, days, practice.longest_timer).0, days, period)
   var expected = List<Text>()
   for index, warning in narration.warnings(bill, practice.zone) {
     if kept[index] { expected.push(warning) }

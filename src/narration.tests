@@ -305,12 +305,12 @@ test "a set-aside timer's warning still tells of minutes that counted outside th
 
 type Step = Int where 0 <= it <= 5
 
-// These crowd three tasks into two hours, and none is long enough to be set aside.
+// These crowd three tasks into the two hours around a midnight, and none is set aside.
 data Crowded { task: sheets.Few, start: Step, length: Step }
 
 fn Crowded.timer(self) -> Timer {
   task = [drafting, research, riding][@task]
-  timer(task, at(9, @start * 10), at(9, (@start + @length + 1) * 10))
+  timer(task, at(23, 30 + @start * 10), at(23, 40 + (@start + @length) * 10))
 }
 
 // Whether `late`, as she typed it, should have had some of the minutes that `got` has.
@@ -342,5 +342,18 @@ test "a timer only loses time to an earlier one with a warning, unless it's a re
         warning => warning.contains("It is {task_name(late.task)}. It began at {began}.")
       )
     }
+  }
+}
+
+test "a day that bills work which ran into a trip is warned, wherever the trip began" (
+  desk: Crowded,
+  trip: Crowded,
+) {
+  (work, ride) = (Crowded { ..desk, task: 0 }.timer(), Crowded { ..trip, task: 2 }.timer())
+  if not (work.start < ride.start and work.stop is some(stop) and ride.start < stop) { return }
+  bill = bill_for([work, ride])
+  for day in [january(4), january(5)] {
+    is_billed = bill.entries.any(entry => entry.tally.date == day and entry.tally.task == drafting)
+    expect warnings(bill, Zone.new_utc(), Period { from: day, to: day }).size == Int(is_billed)
   }
 }
