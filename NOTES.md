@@ -1,7 +1,9 @@
 # Notes
 
 ## Open questions
-None.
+- Should a period keep a trip's warning for any timer of the named task? It goes by the one joined timer
+  that's named. So with drafting from 9 to 11 PM and again from 10 PM to 3 AM, a trip at 10:30 PM names
+  their shared hour, and the next day bills three hours without that warning.
 
 ## Rules that must always hold
 1. No real minute is billed to two clients, or twice to one. Real minutes are counted before rounding,

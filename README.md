@@ -27,9 +27,9 @@ then the chosen entries are kept. Totals and entry numbers count only those.
 
 Things to check keep their wording, and are narrowed by date alone, since correcting another client's
 timer can change this bill. You're told of a set-aside timer with any minute in the period (one that
-was never stopped runs forever), a tie in it, and a trip or a timer of under a minute that began in it.
-You're told of a task's second timer if the period has any minute of that task's timers that were
-running when it began.
+was never stopped runs forever), and of a tie or a timer of under a minute in it. You're told of a trip
+if the period has any minute of the work timer that the warning names, with restarts joined. You're told
+of a task's second timer if it has any minute of that task's timers that were running when that began.
 
 ## A statement to send
 

@@ -171,7 +171,7 @@ pub spec fn lists_left_on(bill: Bill, all: [Run]) -> Bool {
           and trip.start == item.start
       )
         and any work in all {
-          work.task == item.work
+          forgotten.is_same(Session { task: item.work, span: item.work_span }, work)
             and was_at_desk(work, item.start, bill.set_aside)
             and every other in all {
               if was_at_desk(other, item.start, bill.set_aside) { other.start <= work.start }

@@ -201,16 +201,19 @@ fn model_charges(edit outcomes: Outcomes, days: Days, practice: Practice) {
   }
 }
 
-// Each trip that began during work is paired with the work that's named.
-fn model_left_on(kept: [Going], first: Int) -> List<(LeftOn, Going)> {
-  var found = List<(LeftOn, Going)>()
+fn model_left_on(kept: [Going], first: Int) -> List<LeftOn> {
+  var found = List<LeftOn>()
   for trip in kept.sorted_by(run => (run.start, names(run.task))) {
     if trip.task.activity != :travel { continue }
     desk = kept.filter(run => run.task.activity == :work and run.start < trip.start < run.stop)
     work = desk.first_where(run => not desk.any(other => beats(other, run))) else continue
-    found.push_unique(
-      (LeftOn { trip: trip.task, start: first + trip.start, work: work.task }, work)
-    )
+    work_span = Span { start: first + work.start, stop: first + work.stop }
+    found.push_unique(LeftOn {
+      trip: trip.task,
+      start: first + trip.start,
+      work: work.task,
+      work_span,
+    })
   }
 
   found
@@ -293,7 +296,7 @@ fn compare_with_model(sheet: [sheets.Drawn], drawn: DrawnPractice) {
   actual = set_aside_in(bill, days.first)
   expect actual.size == set_aside.size
   expect actual.all(item => actual.count(x => x == item) == set_aside.count(x => x == item))
-  expect bill.left_on == model_left_on(kept, days.first).map(pair => pair.0)
+  expect bill.left_on == model_left_on(kept, days.first)
   expect bill.instants == model_instants(all, days.first)
   expect bill.doubled == model_doubled(kept, days.first)
 }
@@ -331,8 +334,12 @@ fn is_within(date: Date, period: Period) -> Bool {
     and not (period.to is some(last) and date > last)
 }
 
+fn has_any(within: [Bool], span: Span, first: Int) -> Bool {
+  within[span.start - first..span.stop - first].has(true)
+}
+
 // Says of each of the whole bill's things to check, in order, whether it belongs to the period.
-fn model_kept(bill: Bill, runs: [Going], days: Days, period: Period) -> List<Bool> {
+fn model_kept(bill: Bill, days: Days, period: Period) -> List<Bool> {
   within = days.walls.map(wall => is_within(wall.date, period))
   is_later = (period.to else days.walls[horizon - 1].date) >= days.walls[horizon - 1].date
   var kept = set_aside_in(bill, days.first).map(((run, _)) => {
@@ -346,11 +353,9 @@ fn model_kept(bill: Bill, runs: [Going], days: Days, period: Period) -> List<Boo
   }
 
   kept
-    + model_left_on(runs, days.first).map(((_, work)) => within[work.start..work.stop].has(true))
+    + bill.left_on.map(item => has_any(within, item.work_span, days.first))
     + bill.instants.map(instant => within[instant.minute - days.first])
-    + bill.doubled.map(
-      item => within[item.span.start - days.first..item.span.stop - days.first].has(true)
-    )
+    + bill.doubled.map(item => has_any(within, item.span, days.first))
 }
 
 test "a period keeps the model's things to check, word for word" (
@@ -360,10 +365,8 @@ test "a period keeps the model's things to check, word for word" (
 ) {
   practice = practice_of(drawn)
   period = period_of(ends, drawn.place)
-  all = timers_of(each(sheet, with_many_calls(sheet)), drawn.place)
-  bill = billing.bill(practice, all)
-  days = days_of(drawn.place, practice)
-  kept = model_kept(bill, model_runs(all, days, practice.longest_timer).0, days, period)
+  bill = billing.bill(practice, timers_of(each(sheet, with_many_calls(sheet)), drawn.place))
+  kept = model_kept(bill, days_of(drawn.place, practice), period)
   var expected = List<Text>()
   for index, warning in narration.warnings(bill, practice.zone) {
     if kept[index] { expected.push(warning) }

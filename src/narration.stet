@@ -215,7 +215,9 @@ pub fn warnings(bill: Bill, local: Zone, period: Period = Period {}) -> List<Tex
   }
 
   for item in bill.left_on {
-    if period.has(date_at(local, item.start)) { found.push(left_on_warning(item, local)) }
+    if period.meets(item.work_span.start, item.work_span.stop, local) {
+      found.push(left_on_warning(item, local))
+    }
   }
 
   for instant in bill.instants {

@@ -1,10 +1,10 @@
 // Finds desk timers that may have been left on when a trip began.
 import ./names { alphabetical }
 import ./overlaps { Session }
-import ./timers { Minute, Task }
+import ./timers { Minute, Span, Task }
 
 // A trip that began at `start`, and a work timer that was already running then.
-pub data LeftOn { trip: Task, start: Minute, work: Task }
+pub data LeftOn { trip: Task, start: Minute, work: Task, work_span: Span }
 
 pub spec fn was_at_desk(work: Session, minute: Int) -> Bool {
   work.task.activity == :work and work.span.start < minute < work.span.stop
@@ -15,9 +15,12 @@ pub spec fn is_found_in(item: LeftOn, sessions: [Session]) -> Bool {
   item.trip.activity == :travel
     and sessions.any(trip => trip.task == item.trip and trip.span.start == item.start)
     and any work in sessions {
-      work.task == item.work and was_at_desk(work, item.start) and every other in sessions {
-        if was_at_desk(other, item.start) { other.span.start <= work.span.start }
-      }
+      work.task == item.work
+        and work.span == item.work_span
+        and was_at_desk(work, item.start)
+        and every other in sessions {
+          if was_at_desk(other, item.start) { other.span.start <= work.span.start }
+        }
     }
 }
 
@@ -90,7 +93,7 @@ pub fn left_on(sessions: [Session]) -> List<LeftOn> {
 
     if session.task.activity == :travel and best_before(desk, start) is some(work) {
       prove sessions.has(work) and was_at_desk(work, start)
-      found.add(LeftOn { trip: session.task, start, work: work.task })
+      found.add(LeftOn { trip: session.task, start, work: work.task, work_span: work.span })
     }
   }
 
