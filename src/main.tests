@@ -868,3 +868,35 @@ test "a period keeps a trip's warning by the work timer's minutes, and not by th
     }
   })
 }
+
+test "I, dotless i, dotted I and i are one letter in a name, but other accents count"
+    with scenarios {
+  with_example(() => {
+    timers = """
+      9 AM to 9:02 AM; Acme; Yılmaz; work; drafting
+      9:02 AM to 9:04 AM; Acme; YILMAZ; work; drafting
+      10 AM to 10:02 AM; Acme; İnce; work; drafting
+      10:02 AM to 10:04 AM; Acme; ince; work; drafting
+      11 AM to 11:02 AM; Acme; Ínce; work; drafting
+      Write down 1 dollars; Acme; Yilmaz; work; drafting
+      """
+    expect run_day(timers, flags: "--csv") == CommandResult {
+      stdout: "{csv_heading}\r\n"
+        + "2027-01-04,Acme,Yılmaz,work,drafting,6,0,29.00\r\n"
+        + "2027-01-04,Acme,İnce,work,drafting,6,0,30.00\r\n"
+        + "2027-01-04,Acme,Ínce,work,drafting,6,0,30.00\r\n",
+    }
+  })
+}
+
+test "a Turkish client is found by its capitals, and can't have terms twice" with scenarios {
+  with_example(() => {
+    terms = "Time zone: UTC\nClient: Yılmaz\nRate: 300\n"
+    timer = "9 AM to 10 AM; YILMAZ; Merger; work; drafting"
+    expect run_day(timer, terms, "--client yilmaz").stdout.contains("Yılmaz is billed 300 dollars")
+    expect run_day(timer, "{terms}Client: YILMAZ\nRate: 200") == CommandResult {
+      exit_code: 1,
+      stderr: "Line 4 of the terms file needs fixing. That client already has terms.\n",
+    }
+  })
+}
