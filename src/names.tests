@@ -23,3 +23,33 @@ test "an invisible character hides no space, accent or ending" {
 }
 
 expect key("?") == key("...")
+
+// Each way to put a name in capitals or take it out of them, by Unicode's rules and by Turkish
+// ones.
+fn in_other_cases(name: Str) -> List<Text> {
+  [
+    unicode.upper(name),
+    unicode.lower(name),
+    unicode.upper(name.replace("i", "İ")),
+    unicode.lower(name.replace("I", "ı").replace("İ", "i")),
+  ]
+}
+
+test "no letter's case changes which name it is, or its place in the alphabet" {
+  accent = each("", "\u{301}", "\u{307}", "\u{323}")
+  for code in 0..=0x1ffff {
+    c = Char.of(u32(code)) else continue
+    if not (unicode.is_upper(c) or unicode.is_lower(c)) { continue }
+    name = unicode.nfd("{c}{accent}")
+    for other in in_other_cases(name) + in_other_cases(unicode.nfc(name)) {
+      expect (name, key(other)) == (name, key(name))
+      expect (name, place_in_alphabet(other)) == (name, place_in_alphabet(name))
+    }
+  }
+}
+
+test "only those four letters are taken for i, and a dot on any other letter counts" {
+  expect characters_where(c => key("{c}") == key("i")) == "Iiİı"
+  expect key(each("iż", "İz\u{307}")) != key("iz")
+  expect key(each("í", "ı\u{301}", "İ\u{323}")) != key("i")
+}
