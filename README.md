@@ -53,13 +53,13 @@ write-down is shown like "Reduced by 50 dollars.", and any fee of zero as "No ch
 
 In both files, two clients, matters or descriptions are the same if they differ only by:
 
-- capitals and extra spaces
+- capitals and extra spaces, with I, ı, İ and i all counted as one letter
 - curly or straight apostrophes and quotation marks
 - invisible characters: U+00AD, U+200B to U+200F, U+2060 and U+FEFF
 - periods, commas, question marks, exclamation marks and spaces at the end
 
-Other punctuation counts, so matters 1.12 and 11.2 differ. The first spelling is kept, and a client's
-comes from the terms. Terms for the same client twice are refused.
+Other accents and punctuation count, so matters 1.12 and 11.2 differ. The first spelling is kept, and a
+client's comes from the terms. Terms for the same client twice are refused.
 
 ## The terms file
 

@@ -13,6 +13,21 @@ table straightened(c: Char) -> Char {
   else                     => c
 }
 
+// Turkish pairs I with ı, and İ with i, so all four have to be one letter. In lower case, İ is an i
+// with a dot as its accent.
+fn without_capitals(name: Str) -> Text {
+  lower = unicode.name_key(name)
+  if not lower.chars.any(c => c is 'ı' | '\u{307}') { return lower }
+
+  var text = "", is_on_i = false
+  for c in unicode.nfd(lower.replace("ı", "i")).chars {
+    if unicode.category(c) != :nonspacing_mark { is_on_i = c == 'i' }
+    if not (is_on_i and c == '\u{307}') { text.push_char(c) }
+  }
+
+  unicode.nfc(text)
+}
+
 // Two names have the same key if they differ only by what can't be heard: capitals, extra spaces,
 // curly quotes, invisible characters, and the punctuation that ends a phrase.
 pub fn key(name: Str) -> Text {
@@ -27,13 +42,14 @@ pub fn key(name: Str) -> Text {
   }
 
   (heard, _) = unicode.split_suffix_where(visible, c => c is '.' | ',' | '?' | '!' | ' ')
-  unicode.name_key(heard)
+  without_capitals(heard)
 }
 
 // The order for ties. It ignores capitals, and accents only count between names that are otherwise
 // the same.
 pub fn place_in_alphabet(name: Str) -> (Text, Text) {
-  (text_search.fold(name), unicode.name_key(name))
+  lower = without_capitals(name)
+  (text_search.fold(lower), lower)
 }
 
 pub fn alphabetical(task: Task) -> List<(Text, Text)> {

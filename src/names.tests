@@ -41,7 +41,14 @@ test "no letter's case changes which name it is, or its place in the alphabet" {
     c = Char.of(u32(code)) else continue
     if not (unicode.is_upper(c) or unicode.is_lower(c)) { continue }
     name = unicode.nfd("{c}{accent}")
-    for other in in_other_cases(name) + in_other_cases(unicode.nfc(name)) {
+    var others = in_other_cases(name)
+
+    // In capitals, the iota under ᾳ is a letter of its own, and would take an accent that follows.
+    if accent == "" or not name.contains("\u{345}") {
+      others.append(in_other_cases(unicode.nfc(name)))
+    }
+
+    for other in others {
       expect (name, key(other)) == (name, key(name))
       expect (name, place_in_alphabet(other)) == (name, place_in_alphabet(name))
     }
