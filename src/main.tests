@@ -1,4 +1,5 @@
 // These tests run the real main on a simulated machine.
+import csv
 import server/scenarios { CommandResult, run_command, start_command, write_file }
 
 const example_terms: Str = embed "../example/terms.txt"
@@ -898,5 +899,20 @@ test "a Turkish client is found by its capitals, and can't have terms twice" wit
       exit_code: 1,
       stderr: "Line 4 of the terms file needs fixing. That client already has terms.\n",
     }
+  })
+}
+
+test "the CSV only adds an apostrophe to a name that could run as a formula" with scenarios {
+  (typed, cell) = each(
+    ("'456 patent", "'456 patent"),
+    ("'23 audit", "'23 audit"),
+    ("'@Home", "'@Home"),
+    ("@Home", "'@Home"),
+  )
+  with_example(() => {
+    terms = "Time zone: UTC\nClient: {typed}\nRate: 300"
+    result = run_day("9 AM to 10 AM; {typed}; {typed}; work; {typed}", terms, "--csv")
+    expect csv.rows(result.stdout, ',')[1]
+      == ["2027-01-04", cell, cell, "work", cell, "60", "0", "300.00"]
   })
 }
