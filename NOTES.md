@@ -28,6 +28,7 @@
 13. A client with no minimum for each call is billed the same whatever other clients' minimums are, and
     has nothing added but by rounding.
 14. A minimum takes no real minute from any other timer.
+15. No cell of the CSV can run as a formula.
 
 ## Other rules
 - A task is a client, a matter, an activity and a description. The files match names as README.md
@@ -86,7 +87,10 @@
 - A stop at midnight, with no date of its own, ends that day. "Midnight on" a date is that date's
   start, both typed and spoken.
 - In the CSV, a name that a spreadsheet could run as a formula, such as @Home, gets an apostrophe
-  before it.
+  before it. That's one that begins with =, @, + or -, and isn't just a number or a phone number. Any
+  other is read back just as the bill spells it, so @Home and '@Home have the same cell. If a caller of
+  the library puts a semicolon, a tab or a line break in a name, a sign after that gets an apostrophe too,
+  and so does a name that begins with a tab or a line break.
 - A line can end with any of Unicode's line breaks, such as a lone carriage return.
 - The first mistake in a file stops the command, and nothing is billed. But a write-down can only be
   compared with its entry once every timer has been read, so a mistake in a later timer or date is
