@@ -916,3 +916,17 @@ test "the CSV only adds an apostrophe to a name that could run as a formula" wit
       == ["2027-01-04", cell, cell, "work", cell, "60", "0", "300.00"]
   })
 }
+
+test "a choice that's given twice is refused by name" with scenarios {
+  (option, flags) = each(
+    ("--client", "--client Acme --client Baker"),
+    ("--client", "--client=Acme --csv --client Acme"),
+    ("--from", "--from 2027-01-01 --from 2027-01-05"),
+    ("--to", "--to 2027-01-31 --client Acme --to 2027-01-03"),
+  )
+  with_example(() => {
+    result = run_day("9 AM to 10 AM; Acme; Merger; work; drafting", flags: flags)
+    expect result.exit_code == 2 and result.stdout == ""
+    expect result.stderr.contains("{option} was given twice")
+  })
+}
