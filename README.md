@@ -23,7 +23,8 @@ command line or a file that can't be read, and 3 if output or a thing to check w
 
 `--client NAME`, `--from DATE` and `--to DATE` each narrow the spoken bill or the CSV. Dates are like
 2027-01-31, and both ends count. The name matches as in the files. The whole file is billed first, and
-then the chosen entries are kept. Totals and entry numbers count only those.
+then the chosen entries are kept. Totals and entry numbers count only those. Giving an option twice is
+a bad command line.
 
 Things to check keep their wording, and are narrowed by date alone, since correcting another client's
 timer can change this bill. You're told of a set-aside timer with any minute in the period (one that

@@ -103,7 +103,7 @@ fn run(options: Options) {
 }
 
 fn main() -> u8 {
-  options = cli.read<Options>("billable") catch e { return cli.report(e) }
+  options = cli.read<Options>("billable", reject_repeats: true) catch e { return cli.report(e) }
   run(options) catch failure {
     io.print_error(failure.message)
     return failure.exit_code
