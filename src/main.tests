@@ -930,3 +930,12 @@ test "a choice that's given twice is refused by name" with scenarios {
     expect result.stderr.contains("{option} was given twice")
   })
 }
+
+test "an amount can be 1 dollar" with scenarios {
+  with_example(() => {
+    terms = "Time zone: UTC\nClient: Acme\nRate: 1 dollar"
+    timers = "9 AM to noon; Acme; Will; work; a\nWrite down 1 dollar; Acme; Will; work; a"
+    expect run_day(timers, terms, "--csv")
+      == CommandResult { stdout: "{csv_heading}\r\n2027-01-04,Acme,Will,work,a,180,0,2.00\r\n" }
+  })
+}
