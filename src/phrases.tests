@@ -53,3 +53,16 @@ test "what's spoken can be typed back" (minute: MinuteOfDay) {
   expect time_of_day(words.clock(minute)) == minute % minutes_in_day
   expect duration(words.duration(minute)) == minute
 }
+
+type WholeDollars = Int where 0 <= it <= 999
+
+test "whole dollars can be typed back as they're spoken" (dollars: WholeDollars) {
+  amount = Dollars.units(dollars * 100)
+  expect money(words.money(amount)) == amount
+}
+
+test "any amount can have dollar or dollars after it, but only one of them" (cents: u32) {
+  amount = Dollars.units(cents)
+  expect money("{amount.text()}{each("", " dollar", " dollars")}") == amount
+  expect money("{amount.text()} {each("dollar dollars", "dollars dollar")}") is none
+}
