@@ -98,6 +98,7 @@
 - "No charge" is accepted for an entry whose fee is already zero. It lowers nothing, so the explanation
   doesn't mention it, but it's still that entry's one line. Otherwise it's explained as a write-down of
   the whole fee.
+- A rate or a write-down can end in "dollar", "dollars" or neither, whatever the amount.
 - A write-down's amount can be over a million dollars, if the fee is.
 - Work that crosses midnight has an entry for each day, so it needs a write-down below each date.
 - A period's days are those of the practice's zone. A timer that stops at midnight has no minute in the

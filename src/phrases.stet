@@ -38,8 +38,10 @@ pub fn each_line(text: Str, handle: fn(Int, Str) fails Mistake) {
   }
 }
 
-// Reads "312.50 dollars" or "312.50", in lower case.
-pub fn money(text: Str) -> Dollars? { Dollars.read(text.trim_suffix(" dollars")) }
+// Reads "312.50 dollars", "1 dollar" or "312.50", in lower case.
+pub fn money(text: Str) -> Dollars? {
+  Dollars.read(text.strip_suffix(" dollars") else text.trim_suffix(" dollar"))
+}
 
 type Hundredths = Decimal(2)
 
