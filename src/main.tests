@@ -939,3 +939,13 @@ test "an amount can be 1 dollar" with scenarios {
       == CommandResult { stdout: "{csv_heading}\r\n2027-01-04,Acme,Will,work,a,180,0,2.00\r\n" }
   })
 }
+
+test "a description that's only invisible characters is a mistake on its line" with scenarios {
+  with_example(() => {
+    timers = "9 AM to 10 AM; Acme; ?; work; drafting\n10 AM to 11 AM; Acme; Merger; work; "
+    expect run_day(timers + each("\u{200b}", "\u{200b} \u{2060}")) == CommandResult {
+      exit_code: 1,
+      stderr: "Line 3 of the timers file needs fixing. A timer needs both a matter and a description.\n",
+    }
+  })
+}
