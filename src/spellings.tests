@@ -1,5 +1,6 @@
 // Ways to spell a name that can't be heard, and tests that they make no difference.
 import ./billing
+import ./choices
 import ./names
 import ./narration
 import ./phrases { BadLine }
@@ -151,4 +152,39 @@ fn billed(lines: [Line], cap: u8) -> Map<Text, Text>? {
 test "spelling changes no minutes or money, unless a tie is announced" (lines: [Line; 4], cap: u8) {
   plain = lines.map(line => Line { ..line, client: [], matter: [], description: [] })
   expect billed(lines, cap) == billed(plain, cap)
+}
+
+// Besides those that make no difference to a name, Unicode has others that show nothing.
+const unseen: [Char; 6] = [' ', '\u{a0}', '\u{34f}', '\u{2063}', '\u{3164}', '\u{fe0f}']
+
+fn blank_from(picks: [u8]) -> Text {
+  chars = invisibles[..] + unseen
+  picks.map(pick => "{chars[Int(pick) % chars.size]}").join("")
+}
+
+// "?" is a name, and once its punctuation is gone it's as short as a blank one.
+const questions = "Date: 2027-01-04\n9 AM to 10 AM; ?; ?; work; ?"
+
+test "a client in the terms can't have a name that shows nothing" (picks: List<u8>) {
+  expect terms_file.read(terms_for([blank_from(picks)])) fails BadLine {
+    number: 2,
+    advice: "A client needs a name, with no semicolon.",
+  }
+}
+
+test "a timer or a write-down can't have a name that shows nothing" (picks: List<u8>) {
+  practice = terms_file.read(terms_for(["?"]))
+  var parts: List<Text> = [each("1 PM to 2 PM", "No charge"), "?", "?", "work", "?"]
+  expect timers_file.read_bill("{questions}\n{parts.join("; ")}", practice).entries.size == 1
+
+  parts[each(1, 2, 4)] = blank_from(picks)
+  expect timers_file.read_bill("{questions}\n{parts.join("; ")}", practice) fails BadLine {
+    number: 3,
+    ..,
+  }
+}
+
+test "a name that shows nothing chooses no client" (picks: List<u8>) {
+  practice = terms_file.read(terms_for(["?"]))
+  expect choices.choose(practice, blank_from(picks), none, none) fails choices.BadChoice { .. }
 }
