@@ -35,6 +35,9 @@
   says, but tasks that are given straight to the library are compared exactly. If a caller gives it two
   clients that the files would call the same, the timers file can't name either.
 - A name may be nothing but final punctuation, such as "?" or "...". All such names are the same.
+- A name with only spaces and invisible characters is refused, as an empty one is, and never finds a
+  client named "?". For this, any character that Unicode calls "default ignorable" is invisible, and not
+  just those that README.md lists.
 - Of timers that began in the same minute, the one that stopped first wins, and then a call beats desk
   work. Any tie that's left goes by alphabetical order of client, matter and description, and is
   announced. That ignores capitals, and accents only count between names that are otherwise the same.

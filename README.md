@@ -60,7 +60,8 @@ In both files, two clients, matters or descriptions are the same if they differ 
 - periods, commas, question marks, exclamation marks and spaces at the end
 
 Other accents and punctuation count, so matters 1.12 and 11.2 differ. The first spelling is kept, and a
-client's comes from the terms. Terms for the same client twice are refused.
+client's comes from the terms. Terms for the same client twice are refused, and so is a name with only
+spaces and invisible characters.
 
 ## The terms file
 

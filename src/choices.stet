@@ -19,7 +19,8 @@ pub data BadChoice { advice: Text }
 fn client_named(practice: Practice, name: Str) -> Text {
   if practice.clients.has(name) { return name }
   heard = names.key(name)
-  alike = practice.clients.keys().filter(client => names.key(client) == heard)
+  alike = practice.clients.keys()
+    .filter(client => names.key(client) == heard and not names.is_blank(name))
   if alike is [only] { return only }
   how_many = if alike.is_empty() { "no client" } else { "more than one client" }
   problem = sentence("The terms have {how_many} named {name}")

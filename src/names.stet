@@ -7,6 +7,11 @@ pub fn is_invisible(c: Char) -> Bool {
   c is '\u{ad}' | '\u{200b}'..='\u{200f}' | '\u{2060}' | '\u{feff}'
 }
 
+// True if there's nothing to see or hear. Its key can't tell, since "?" has an empty one too.
+pub fn is_blank(name: Str) -> Bool {
+  name.chars.all(c => c.is_space() or unicode.is_default_ignorable(c))
+}
+
 table straightened(c: Char) -> Char {
   '\u{2018}' or '\u{2019}' => '\''
   '\u{201c}' or '\u{201d}' => '"'

@@ -87,7 +87,10 @@ type Reader {
 }
 
 fn Reader.begin_client(edit self, name: Str, line: Int) {
-  if name.is_empty() or name.has(';') { fail refuse("A client needs a name, with no semicolon.") }
+  if names.is_blank(name) or name.has(';') {
+    fail refuse("A client needs a name, with no semicolon.")
+  }
+
   if not @name_keys.add(names.key(name)) { fail refuse("That client already has terms.") }
 
   // This rate is never used, since `read` refuses a client whose section doesn't give one.

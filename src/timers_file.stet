@@ -109,7 +109,7 @@ fn read_amount(text: Str) -> Reduction? {
 type Spellings = Map<Text, Text>
 
 fn usual_spelling(edit known: Spellings, name: Str) -> Text {
-  if name.is_empty() {
+  if names.is_blank(name) {
     fail refuse("A timer needs both a matter and a description.")
   }
 
@@ -133,8 +133,10 @@ type Reader {
 }
 
 fn Reader.client_named(self, name: Str) -> Text {
-  alike = @clients.get(names.key(name))
-    else fail refuse(words.sentence("The terms have no client named {name}"))
+  if names.is_blank(name) or @clients.get(names.key(name)) is not some(alike) {
+    fail refuse(words.sentence("The terms have no client named {name}"))
+  }
+
   [only] =
     alike else fail refuse(words.sentence("The terms have more than one client named {name}"))
   only
@@ -147,7 +149,7 @@ fn Reader.read_write_down(self, line: Str) -> WriteDown {
       "A write-down has five parts, with semicolons between them: the amount or No charge, client, "
         + "matter, activity and description."
     )
-  if matter.is_empty() or description.is_empty() {
+  if names.is_blank(matter) or names.is_blank(description) {
     fail refuse("A write-down needs both a matter and a description.")
   }
 
