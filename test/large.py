@@ -60,6 +60,24 @@ spoken = expect_minutes(doubtful, DAYS * 10 * 30)
 assert spoken.count("A work timer was already running") == DAYS * 10
 assert spoken.count("A timer started and stopped in the same minute") == DAYS * 10
 
+# Each day she goes back to a task fourteen times, with its timer and another client's still running.
+doubled = []
+for day in range(DAYS):
+    doubled.append(f"Date: {datetime.date(2020, 1, 1) + datetime.timedelta(day)}")
+    for start in range(8 * 60, 22 * 60, 60):
+        for first, last, client in [(0, 20, "C0"), (10, 30, "C1"), (19, 40, "C0")]:
+            doubled.append(f"{clock(start + first)} to {clock(start + last)}; {client}; Yılmaz; work; '456")
+spoken = expect_minutes(doubled, DAYS * 14 * 40)
+assert spoken.count("A timer began while another") == DAYS * 14
+run = run_on(doubled, "--csv", "--from", "2020-01-02")
+assert run.stdout.count(",Yılmaz,work,'456,") == (DAYS - 1) * 2
+assert run.stderr.count("A timer began while another") == (DAYS - 1) * 14
+
+# 200,000 copies of one such timer are one thing to check.
+copies = ["Date: 2027-01-04", "09:00 to 10:00; C0; M; call; task", "09:30 to 11:00; C1; M; call; task"]
+copies += ["09:59 to 12:00; C0; M; call; task"] * 200_000
+assert "You have 1 thing to check." in expect_minutes(copies, 180)
+
 # One client has 200,000 entries on 5,000 matters, and each is written down from 10 dollars to 9.
 # Each day also has a timer that's set aside for centuries, but stops before the last period.
 lowered = []
