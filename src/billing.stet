@@ -180,6 +180,34 @@ pub spec fn lists_left_on(bill: Bill, all: [Run]) -> Bool {
     }
 }
 
+// A run for the task began in the minute, and both an earlier one for it and one for another task
+// were going. Runs that are set aside play no part.
+spec fn was_doubled(task: Task, minute: Int, all: [Run], set_aside: [SetAside]) -> Bool {
+  all.any(run => run.task == task and run.start == minute and is_kept_in(run, minute, set_aside))
+    and all.any(
+      run => run.task == task and run.start < minute and is_kept_in(run, minute, set_aside)
+    )
+    and all.any(run => run.task != task and is_kept_in(run, minute, set_aside))
+}
+
+// Just those are listed, each with the minutes of its task's runs that were going then.
+pub spec fn lists_doubled(bill: Bill, all: [Run]) -> Bool {
+  (every run in all {
+    if was_doubled(run.task, run.start, all, bill.set_aside) {
+      doubled.is_listed(run.task, run.start, bill.doubled)
+    }
+  })
+    and every item in bill.doubled {
+      was_doubled(item.task, item.start, all, bill.set_aside) and every minute: Minute {
+        item.span.has(minute) == all.any(
+          run => run.task == item.task
+            and is_kept_in(run, item.start, bill.set_aside)
+            and run.has(minute)
+        )
+      }
+    }
+}
+
 // `found` has the calls that have a minimum. Each is a run that wasn't set aside, and all the other
 // such runs lie inside them.
 pub spec fn are_calls(
@@ -295,6 +323,34 @@ proof fn sessions_stand_for_runs(
   claim if runs.are_nested(all) { are_calls(found, all, sifted.set_aside, clients) }
 }
 
+proof fn doubled_sessions_are_runs(bill: Bill, sessions: [Session], all: [Run]) {
+  require every session in sessions {
+    any run in all {
+      forgotten.is_same(session, run) and not forgotten.is_set_aside(run, bill.set_aside)
+    }
+  }
+
+  require every run in all {
+    forgotten.is_set_aside(run, bill.set_aside)
+      or sessions.any(session => forgotten.is_same(session, run))
+  }
+
+  require every item in bill.doubled { doubled.is_found_in(item, sessions) }
+  require every late in sessions {
+    if doubled.is_doubled(late.task, late.span.start, sessions) {
+      doubled.is_listed(late.task, late.span.start, bill.doubled)
+    }
+  }
+
+  claim lists_doubled(bill, all)
+
+  prove every task: Task {
+    every minute: Minute {
+      doubled.is_doubled(task, minute, sessions) == was_doubled(task, minute, all, bill.set_aside)
+    }
+  }
+}
+
 proof fn entries_stand_for_tallies(
   entries: [Entry],
   charged: [Entry],
@@ -390,6 +446,7 @@ fn bill_runs(practice: Practice, all: [Run], confirmed: [Run]) -> Bill {
   claim bills_kept_minutes(result, all)
   claim is_awarded_fairly(result, all)
   claim lists_left_on(result, all)
+  claim lists_doubled(result, all)
   claim if runs.are_nested(all) {
     makes_up_calls(result.entries, result.set_aside, all, practice)
   }
@@ -418,12 +475,16 @@ fn bill_runs(practice: Practice, all: [Run], confirmed: [Run]) -> Bill {
   spec charged = entries
   entries.sort_by(entry => (entry.tally.date, entry.tally.began))
   proof entries_stand_for_tallies(entries, charged, tallies, made_up, timed_calls, practice)
-  Bill {
+  spec sessions = sifted.sessions
+  made = Bill {
     entries,
     set_aside: sifted.set_aside,
     left_on: trips.left_on(sifted.sessions),
     doubled: doubled.find(sifted.sessions),
   }
+
+  proof doubled_sessions_are_runs(made, sessions, all)
+  made
 }
 
 // The timers can be in any order. Names are compared exactly.
@@ -464,6 +525,9 @@ pub fn bill(practice: Practice, timers: [Timer]) -> Bill {
 
   // A trip is listed just when it began while an earlier work timer was running.
   claim if succeeds { lists_left_on(result, runs.join(timers)) }
+
+  // A timer is listed just when it began while its own task and another were both being timed.
+  claim if succeeds { lists_doubled(result, runs.join(timers)) }
 
   // A timer of under a minute is left out just when a longer one for its task touches it.
   claim if succeeds {
