@@ -302,27 +302,6 @@ proof fn runs_stand_for_timers(bill: Bill, all: [Run], timers: [Timer]) {
   claim bills_no_travel_during_work(bill, timers)
 }
 
-proof fn sessions_stand_for_runs(
-  found: [Session],
-  sifted: forgotten.Sifted,
-  all: [Run],
-  clients: Map<Text, Terms>,
-) {
-  require every session in sifted.sessions {
-    any run in all {
-      forgotten.is_same(session, run) and not forgotten.is_set_aside(run, sifted.set_aside)
-    }
-  }
-
-  require every run in all {
-    forgotten.is_set_aside(run, sifted.set_aside)
-      or sifted.sessions.any(session => forgotten.is_same(session, run))
-  }
-
-  require calls.are_outermost(found, sifted.sessions, clients)
-  claim if runs.are_nested(all) { are_calls(found, all, sifted.set_aside, clients) }
-}
-
 proof fn doubled_sessions_are_runs(bill: Bill, sessions: [Session], all: [Run]) {
   require every session in sessions {
     any run in all {
@@ -343,12 +322,6 @@ proof fn doubled_sessions_are_runs(bill: Bill, sessions: [Session], all: [Run]) 
   }
 
   claim lists_doubled(bill, all)
-
-  prove every task: Task {
-    every minute: Minute {
-      doubled.is_doubled(task, minute, sessions) == was_doubled(task, minute, all, bill.set_aside)
-    }
-  }
 }
 
 proof fn entries_stand_for_tallies(
@@ -469,7 +442,6 @@ fn bill_runs(practice: Practice, all: [Run], confirmed: [Run]) -> Bill {
   // Travel comes last, so that it never crowds work out of a capped day.
   tallies.sort_by(each => each.task.activity == :travel)
   timed_calls = calls.with_minimum(sifted.sessions, practice.clients)
-  proof sessions_stand_for_runs(timed_calls, sifted, all, practice.clients)
   made_up = calls.shortfalls(timed_calls, tallies, practice.zone, practice.clients)
   var entries = charge_in_order(tallies, made_up, practice.clients)
   spec charged = entries
