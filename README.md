@@ -236,7 +236,10 @@ and 10 to noon become 9 to noon and 10 to 11. These rules may not hold of such t
   nothing and take nothing.
 - Work and calls get a minute before travel, and otherwise the timer that began last gets it.
 - A trip is listed to check just when its first minute lies in a work timer that began earlier, and
-  neither is set aside. It names such a timer, and none of the others began later.
+  neither is set aside. It names such a timer, with its minutes, and none of the others began later.
+- A timer is listed as its task's second just when an earlier one for that task and any timer for another
+  were going in its first minute, and none of the three is set aside. It's listed with just the minutes
+  of its task's timers that were going then and aren't set aside.
 
 **Of the entries:**
 
@@ -274,16 +277,19 @@ These are only tested:
   cuts first.
 - That taking the minimums away leaves every real minute where it was, and changes no entry for a client
   that had none.
+- That a timer, as you typed it, only loses time to one that began earlier with a warning. The
+  exceptions are a restart with no gap, travel that work replaces, and set-aside timers.
 - The order of the entries, and what each one says it gave up to other tasks.
 - The sentences and their totals, including that each thing to check is announced, once and in order,
   and that she's told of any minutes in a set-aside timer that still counted for its task.
 - Which things to check a period keeps, which client a name chooses, and which line a mistake is on.
 - A statement's words, order and totals, including that its text names no other client.
-- The CSV, the two readers, the default terms, the exit codes, and that billable.stet passes calls on.
+- The CSV, including that no cell can run as a formula, and that other names are read back unchanged.
+- The two readers, the default terms, the options, the exit codes, and that billable.stet passes calls on.
 
 Generated bills are compared with a separate model that goes a minute at a time. They vary the zone,
 the longest timer, the names and every term, on days with and without clock changes. Such bills are
 also read aloud and written as CSV, and their timers are typed and read back. They're also written
 down and divided into statements, whose printed amounts are added up. A script runs 200,000 timers
-through the built program, which takes about two seconds, and then as many write-downs, and as many
-short calls.
+through the built program, which takes about two seconds, and then as many write-downs, as many
+short calls, and as many timers that overlap others for their task.
