@@ -23,14 +23,19 @@ command line or a file that can't be read, and 3 if output or a thing to check w
 
 `--client NAME`, `--from DATE` and `--to DATE` each narrow the spoken bill or the CSV. Dates are like
 2027-01-31, and both ends count. The name matches as in the files. The whole file is billed first, and
-then the chosen entries are kept. Totals and entry numbers count only those. Giving an option twice is
-a bad command line.
+then the chosen entries are kept. Totals and entry numbers count only those. Giving one of these three
+twice is a bad command line, but `--csv` and `--statement` can be repeated.
 
 Things to check keep their wording, and are narrowed by date alone, since correcting another client's
 timer can change this bill. You're told of a set-aside timer with any minute in the period (one that
 was never stopped runs forever), and of a tie or a timer of under a minute in it. You're told of a trip
 if the period has any minute of the work timer that the warning names, with restarts joined. You're told
 of a task's second timer if it has any minute of that task's timers that were running when that began.
+
+A trip's warning has a limit, since it goes by the one joined timer that it names. Say that you time
+drafting from 9 to 11 PM and again from 10 PM to 3 AM, and a trip begins at 10:30 PM. The warning names
+the hour that those two timers share, so a period that begins the next day bills three hours of drafting
+without it.
 
 ## A statement to send
 
@@ -89,8 +94,8 @@ increment or a minimum can be from 1 minute to 24 hours.
 
 ## The timers file
 
-A timer has its times, client, matter, activity and description. The activity is work, call or
-travel. Timers can be in any order, below their dates.
+A timer has its times, and then its task: a client, a matter, an activity and a description. The
+activity is work, call or travel. Timers can be in any order, below their dates.
 
     Date: 2027-01-04
     9 AM to 11 AM; Acme; Merger; work; drafting
