@@ -6,6 +6,7 @@ pub module
 import time { Date }
 import zone { Zone }
 import ./src/billing
+import ./src/bills
 import ./src/calendar
 import ./src/choices
 import ./src/doubled
@@ -26,7 +27,7 @@ import ./src/trips
 import ./src/write_downs
 
 // The clients' terms.
-pub type Practice = billing.Practice
+pub type Practice = terms.Practice
 pub type Terms = terms.Terms
 pub type Dollars = terms.Dollars
 pub type HourlyRate = terms.HourlyRate
@@ -47,8 +48,8 @@ pub type WriteDown = write_downs.WriteDown
 pub type Reduction = write_downs.Reduction
 
 // What a bill is made of.
-pub type Bill = billing.Bill
-pub type Entry = billing.Entry
+pub type Bill = bills.Bill
+pub type Entry = bills.Entry
 pub type Charge = terms.Charge
 pub type Minutes = terms.Minutes
 pub type Tally = tally.Tally

@@ -1,42 +1,17 @@
 // The library's main call, which turns timers into a bill.
 import time { Date }
-import zone { Zone }
+import ./bills { Bill, Entry }
 import ./calls
-import ./doubled { Doubled }
+import ./doubled
 import ./forgotten { SetAside }
 import ./instants { Instant }
 import ./names
 import ./overlaps { Session }
 import ./runs { Run }
 import ./tally { Tally }
-import ./terms { Charge, Dollars, Terms }
+import ./terms { Practice, Terms }
 import ./timers { Minute, Task, Timer }
-import ./trips { LeftOn }
-
-pub const default_longest_timer = 8 * 60
-
-pub data Practice {
-  zone: Zone,  // Days, office hours and nights are all in this zone.
-  clients: Map<Text, Terms>,
-  longest_timer: Size = default_longest_timer,  // A run of more minutes has to be confirmed.
-}
-
-// One task on one day. It bills nothing if other tasks took all its minutes.
-pub data Entry {
-  tally: Tally,
-  terms: Terms,
-  charge: Charge,
-  written_down: Dollars? = none,  // What a write-down has already taken off the charge's fee.
-}
-
-// The entries are in order of date, and then of when they began.
-pub data Bill {
-  entries: List<Entry>,
-  set_aside: List<SetAside>,
-  left_on: List<LeftOn> = [],    // Trips that began while a work timer was running.
-  instants: List<Instant> = [],  // Timers of under a minute that stand alone.
-  doubled: List<Doubled> = [],   // Timers that began while their task and another were being timed.
-}
+import ./trips
 
 pub data UnknownClient { name: Text }
 
@@ -80,24 +55,11 @@ pub spec fn follows_terms(entry: Entry, clients: Map<Text, Terms>) -> Bool {
     and entry.charge.is_priced_by(agreed)
 }
 
-pub spec fn Entry.has_sound_fee(self) -> Bool {
-  @charge.fee >= 0 and if @charge.billed.exact_total() == 0 { @charge.fee == 0 }
-}
-
 // The entry bills all its rounded minutes, unless its client's day has no room for an increment.
 pub spec fn is_cut_only_by_cap(entry: Entry, entries: [Entry]) -> Bool {
   days_total = minutes_billed(entries, entry.tally.date, entry.tally.task.client)
   entry.charge.billed.exact_total() == entry.charge.rounded
     or (entry.terms.daily_cap is some(cap) and days_total + entry.terms.increment > cap)
-}
-
-pub spec fn has_no_repeats(entries: [Entry]) -> Bool {
-  every j in 0..entries.size {
-    every i in 0..j {
-      entries[i].tally.date != entries[j].tally.date
-        or entries[i].tally.task != entries[j].tally.task
-    }
-  }
 }
 
 pub spec fn is_kept_in(run: Run, minute: Int, set_aside: [SetAside]) -> Bool {
@@ -290,10 +252,6 @@ pub spec fn bills_no_travel_during_work(bill: Bill, timers: [Timer]) -> Bool {
   }
 }
 
-pub spec fn Bill.sets_aside(self, task: Task, minute: Int) -> Bool {
-  @set_aside.any(item => item.run.task == task and item.run.has(minute))
-}
-
 proof fn runs_stand_for_timers(bill: Bill, all: [Run], timers: [Timer]) {
   require runs.cover_same_minutes(all, timers)
   require bills_kept_minutes(bill, all) and is_awarded_fairly(bill, all)
@@ -405,7 +363,7 @@ fn charge_in_order(tallies: [Tally], made_up: [Size], clients: Map<Text, Terms>)
 fn bill_runs(practice: Practice, all: [Run], confirmed: [Run]) -> Bill {
   claim every minute: Minute { times_billed(result.entries, minute) <= 1 }
   claim keeps_caps(result.entries, practice.clients)
-  claim has_no_repeats(result.entries)
+  claim bills.has_no_repeats(result.entries)
   claim every entry in result.entries { is_rounded_once(entry, practice.clients) }
   claim every entry in result.entries { follows_terms(entry, practice.clients) }
   claim every entry in result.entries { is_cut_only_by_cap(entry, result.entries) }
@@ -522,7 +480,7 @@ pub fn bill(practice: Practice, timers: [Timer]) -> Bill {
   claim if succeeds { adds_only_to_calls(result.entries, practice.clients) }
 
   // A task has one entry for each day, which is rounded once.
-  claim if succeeds { has_no_repeats(result.entries) }
+  claim if succeeds { bills.has_no_repeats(result.entries) }
   claim if succeeds {
     every entry in result.entries { is_rounded_once(entry, practice.clients) }
   }

@@ -1,3 +1,4 @@
+import zone { Zone }
 import ./samples { at, chicago, drafting, research, timer }
 import ./sheets { DrawnPractice, Sheet, practice_of, timers_of }
 import ./tally { Loss }

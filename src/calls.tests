@@ -1,7 +1,8 @@
-import ./billing { Practice }
+import ./billing
+import ./bills { Bill }
 import ./samples { at, drafting, research, timer }
 import ./sheets { DrawnPractice, Sheet, practice_of, timers_of, with_many_calls }
-import ./terms { OfficeHours }
+import ./terms { OfficeHours, Practice }
 import ./timers { Timer }
 
 const landlord = Task { ..research, activity: :call, description: "landlord" }
@@ -80,7 +81,7 @@ test "a minimum takes no real minute, and changes nothing for a client that has 
   all = timers_of(with_many_calls(sheet), drawn.place)
   (before, after) = (billing.bill(without, all), billing.bill(practice, all))
   expect after.entries.map(entry => entry.tally) == before.entries.map(entry => entry.tally)
-  expect billing.Bill { ..after, entries: before.entries } == before
+  expect Bill { ..after, entries: before.entries } == before
   for index, entry in after.entries {
     if entry.terms.minimum_call is none { expect entry == before.entries[index] }
     if entry.terms.daily_cap is none { expect entry.charge.fee >= before.entries[index].charge.fee }

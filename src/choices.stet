@@ -1,8 +1,9 @@
 // Chooses one client's or one period's entries, from a bill that's already been made for them all.
 import time { Date }
-import ./billing { Entry, Practice }
+import ./bills { Entry }
 import ./calendar { Period }
 import ./names
+import ./terms { Practice }
 import ./words { sentence }
 
 // The client is spelled as in the terms. If it's none, every client is chosen.

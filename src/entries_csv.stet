@@ -1,6 +1,6 @@
 // Writes the entries for a billing system. Unlike an explanation, a row names no other client.
 import csv
-import ./billing { Entry }
+import ./bills { Entry }
 import ./choices { Choice }
 
 const columns: List<Text> = [

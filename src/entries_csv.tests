@@ -1,7 +1,8 @@
 import zone { Zone }
+import ./billing
 import ./samples { at, timer }
 import ./sheets { DrawnPractice, Sheet, practice_of, timers_of }
-import ./terms { Dollars, Terms }
+import ./terms { Dollars, Practice, Terms }
 import ./timers { Task }
 
 test "the rows read back as the entries that bill something" (sheet: Sheet, drawn: DrawnPractice) {
@@ -29,7 +30,7 @@ test "the rows read back as the entries that bill something" (sheet: Sheet, draw
 fn written_with(name: Str) -> Text {
   task = Task { client: name, matter: name, activity: :work, description: name }
   clients = Map.of_pairs<Text, Terms>([(name, Terms { rate: 300 })])
-  practice = billing.Practice { zone: Zone.new_utc(), clients }
+  practice = Practice { zone: Zone.new_utc(), clients }
   write(billing.bill(practice, [timer(task, at(9), at(10))]).entries)
 }
 

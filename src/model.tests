@@ -1,6 +1,7 @@
 // Compares whole bills with a slow model that goes a minute at a time, and shares no rule's code.
 import time { Date }
-import ./billing { Bill, Practice }
+import ./billing
+import ./bills { Bill }
 import ./calendar { Period }
 import ./doubled { Doubled }
 import ./forgotten { Doubt }
@@ -11,7 +12,7 @@ import ./samples { utc_minute }
 import ./sheets {
   DrawnPeriod, DrawnPractice, Place, Sheet, period_of, practice_of, timers_of, with_many_calls,
 }
-import ./terms { Terms }
+import ./terms { Practice, Terms }
 import ./timers { Span, Task, Timer, moment_of }
 import ./trips { LeftOn }
 

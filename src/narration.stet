@@ -3,7 +3,7 @@
 // An explanation names the other clients who took an entry's minutes, so it's for the lawyer's own
 // ears and not for an invoice.
 import zone { Zone }
-import ./billing { Bill, Entry }
+import ./bills { Bill, Entry }
 import ./calendar { Period, date_at }
 import ./choices { Choice }
 import ./doubled { Doubled }

@@ -1,7 +1,7 @@
-import ./billing { Practice }
+import ./billing
 import ./samples { at, chicago, drafting, january, research, timer }
 import ./sheets { DrawnPractice, Sheet, practice_of, timers_of }
-import ./terms { Terms }
+import ./terms { Practice }
 import ./timers { Minute, Timer }
 import ./write_downs { WriteDown }
 

@@ -1,10 +1,9 @@
 // Practices and sheets of timers for generated tests. They have few values, so that timers collide.
 import time { Date }
 import tzdata
-import ./billing { Practice }
 import ./calendar { Period }
 import ./samples { utc_minute }
-import ./terms { OfficeHours, Rounding, Terms, weekdays }
+import ./terms { OfficeHours, Practice, Rounding, Terms, weekdays }
 import ./timers { Activity, Minute, Task, Timer }
 
 // Each place has two days. The first two go from a Friday into the weekend. In the others the

@@ -1,6 +1,6 @@
 // Writes the statement that's sent to one client for one period.
 import time { Date }
-import ./billing { Entry }
+import ./bills { Entry }
 import ./choices { Choice }
 import ./names
 import ./narration

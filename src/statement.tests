@@ -1,7 +1,9 @@
 import zone { Zone }
-import ./billing { Bill, Practice }
+import ./billing
+import ./bills { Bill }
 import ./samples { at, drafting, january, timer }
 import ./sheets { DrawnPractice, Sheet, day_of, practice_of, timers_of }
+import ./terms { Practice }
 import ./timers { Timer }
 import ./write_downs { Reduction, WriteDown }
 

@@ -1,4 +1,5 @@
-// A client's terms, and what they make of the minutes that were worked.
+// The clients' terms, and what they make of the minutes that were worked.
+import zone { Zone }
 
 pub type Dollars = Decimal(2)
 
@@ -29,6 +30,14 @@ pub data Terms {
   after_hours_percent: Percent = 100,  // Travel has its own percentage at any hour.
   office_hours: OfficeHours = OfficeHours { opens: 9 * 60, closes: 17 * 60, days: weekdays },
   minimum_call: Increment? = none,  // Each call is made up to this many minutes, before rounding.
+}
+
+pub const default_longest_timer = 8 * 60
+
+pub data Practice {
+  zone: Zone,  // Days, office hours and nights are all in this zone.
+  clients: Map<Text, Terms>,
+  longest_timer: Size = default_longest_timer,  // A run of more minutes has to be confirmed.
 }
 
 // Minutes, by the rate that they're billed at.

@@ -1,10 +1,11 @@
 // Reads the practice's settings and each client's terms, from lines such as "Increment: 6 minutes".
 import tzdata
 import zone { Zone }
-import ./billing { Practice, default_longest_timer }
 import ./names
 import ./phrases { BadLine, refuse }
-import ./terms { HourlyRate, Increment, OfficeHours, Percent, Rounding, Terms }
+import ./terms {
+  HourlyRate, Increment, OfficeHours, Percent, Practice, Rounding, Terms, default_longest_timer,
+}
 import ./words { day_names }
 
 table Setting   | label: Str      | is_for_client: Bool {

@@ -3,10 +3,11 @@
 // "Write down 50 dollars; Acme; Merger; work; drafting".
 import time { Date }
 import zone { LocalTime, Zone }
-import ./billing { Bill, Practice }
+import ./billing
+import ./bills { Bill }
 import ./names
 import ./phrases { BadLine, refuse }
-import ./terms { MinuteOfDay, minutes_in_day }
+import ./terms { MinuteOfDay, Practice, minutes_in_day }
 import ./timers { Activity, Minute, Task, Timer, minute_at }
 import ./words
 import ./write_downs { Problem, Reduction, WriteDown }

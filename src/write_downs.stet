@@ -1,7 +1,7 @@
 // Lowers the fees of a finished bill. Minutes, rounding and caps are all settled by then, so no
 // other entry can gain or lose by it.
 import time { Date }
-import ./billing { Bill, Entry }
+import ./bills { Bill, Entry }
 import ./terms { Charge, Dollars }
 import ./timers { Task }
 
@@ -77,7 +77,7 @@ pub fn apply(take bill: Bill, all: [WriteDown]) -> Bill {
   }
 
   // Each one is applied in full, and they're refused just when one of them is a mistake.
-  claim if succeeds and billing.has_no_repeats(before) {
+  claim if succeeds and bills.has_no_repeats(before) {
     every item in all {
       every i in 0..before.size {
         if item.is_for(before[i]) { item.was_applied(result.entries[i], before[i]) }
@@ -85,7 +85,7 @@ pub fn apply(take bill: Bill, all: [WriteDown]) -> Bill {
     }
   }
 
-  claim if billing.has_no_repeats(before) {
+  claim if bills.has_no_repeats(before) {
     succeeds == every index in 0..all.size { is_allowed(all, index, before) }
   }
 
@@ -99,7 +99,7 @@ pub fn apply(take bill: Bill, all: [WriteDown]) -> Bill {
           or any done in 0..index { all[done].is_for(before[i]) })
     }
 
-    invariant if billing.has_no_repeats(before) {
+    invariant if bills.has_no_repeats(before) {
       every done in 0..index {
         every i in 0..before.size {
           if all[done].is_for(before[i]) { all[done].was_applied(bill.entries[i], before[i]) }
@@ -111,7 +111,7 @@ pub fn apply(take bill: Bill, all: [WriteDown]) -> Bill {
       if before[i].written_down is not none { bill.entries[i].written_down is not none }
     }
 
-    invariant if billing.has_no_repeats(before) {
+    invariant if bills.has_no_repeats(before) {
       every done in 0..index { is_allowed(all, done, before) }
     }
 

@@ -1,7 +1,7 @@
 import zone { Zone }
-import ./billing { Practice }
+import ./billing
 import ./samples { at, drafting, research, timer }
-import ./terms { Terms }
+import ./terms { Practice, Terms }
 
 const monday = Date { year: 2027, month: 1, day: 4 }
 const tuesday = Date { year: 2027, month: 1, day: 5 }
