@@ -1,5 +1,5 @@
-// The library's main call, which turns timers into a bill. Its claims are written in the terms that
-// rules/ defines, which nothing runs.
+// The library's main call, which turns timers into a bill. The spec functions and lemmas that its
+// claims use are in rules/.
 import time { Date }
 import ./bills { Bill, Entry }
 import ./calls
@@ -8,13 +8,11 @@ import ./forgotten
 import ./instants { Instant }
 import ./names
 import ./overlaps
-import ./rules/fees {
-  follows_terms, is_cut_only_by_cap, is_rounded_once, keeps_caps, minutes_billed,
-}
+import ./rules/fees { follows_terms, is_cut_only_by_cap, is_not_padded, keeps_caps, minutes_billed }
 import ./rules/listings { doubled_sessions_are_runs, lists_doubled, lists_left_on }
 import ./rules/minimums { adds_only_to_calls, entries_stand_for_tallies, makes_up_calls }
 import ./rules/minutes {
-  bills_kept_minutes, bills_no_travel_during_work, bills_only_timed_minutes, deserves,
+  bills_kept_minutes, bills_no_travel_during_work, bills_only_timed_minutes, has_best_run,
   is_awarded_fairly, keeps_only_confirmed, loses_no_minute, runs_stand_for_timers, times_billed,
 }
 import ./runs { Run }
@@ -87,10 +85,10 @@ pub fn bill(practice: Practice, timers: [Timer]) -> Bill {
 
   claim if succeeds { adds_only_to_calls(result.entries, practice.clients) }
 
-  // A task has one entry for each day, which is rounded once.
+  // A task has one entry for each day, and rounding adds less than one increment to that.
   claim if succeeds { bills.has_no_repeats(result.entries) }
   claim if succeeds {
-    every entry in result.entries { is_rounded_once(entry, practice.clients) }
+    every entry in result.entries { is_not_padded(entry, practice.clients) }
   }
 
   // No client is billed beyond its daily cap.
@@ -115,14 +113,19 @@ pub fn bill(practice: Practice, timers: [Timer]) -> Bill {
   all = runs.join(timers)
   made = bill_runs(practice, all, runs.join(timers.filter(timer => timer.is_confirmed)))
   proof runs_stand_for_timers(made, all, timers)
+
+  // A timer of under a minute makes no run, so these can only be found in the timers. They're added
+  // last so that `bill_runs` sees nothing but runs, which the two proofs at the end of this file
+  // rely on: the same runs make the same entries.
   Bill { ..made, instants: instants.lone(timers) }
 }
 
+// Makes all of the bill but its `instants`. `confirmed` is the runs that the confirmed timers make
+// on their own.
 fn bill_runs(practice: Practice, all: [Run], confirmed: [Run]) -> Bill {
   claim every minute: Minute { times_billed(result.entries, minute) <= 1 }
   claim keeps_caps(result.entries, practice.clients)
   claim bills.has_no_repeats(result.entries)
-  claim every entry in result.entries { is_rounded_once(entry, practice.clients) }
   claim every entry in result.entries { follows_terms(entry, practice.clients) }
   claim every entry in result.entries { is_cut_only_by_cap(entry, result.entries) }
   claim every entry in result.entries {
@@ -148,7 +151,7 @@ fn bill_runs(practice: Practice, all: [Run], confirmed: [Run]) -> Bill {
   prove every task: Task {
     every minute: Minute {
       if overlaps.deserves(task, minute, sifted.sessions) {
-        deserves(task, minute, all, sifted.set_aside)
+        has_best_run(task, minute, all, sifted.set_aside)
       }
     }
   }
@@ -186,7 +189,6 @@ fn charge_in_order(tallies: [Tally], made_up: [Size], clients: Map<Text, Terms>)
 
   claim every i in 0..tallies.size { result[i].charge.made_up == made_up[i] }
   claim keeps_caps(result, clients)
-  claim every entry in result { is_rounded_once(entry, clients) }
   claim every entry in result {
     follows_terms(entry, clients) and is_cut_only_by_cap(entry, result)
   }
@@ -205,7 +207,6 @@ fn charge_in_order(tallies: [Tally], made_up: [Size], clients: Map<Text, Terms>)
 
     invariant every i in 0..done { entries[i].charge.made_up == made_up[i] }
     invariant keeps_caps(entries, clients)
-    invariant every entry in entries { is_rounded_once(entry, clients) }
     invariant every entry in entries { follows_terms(entry, clients) }
     invariant every entry in entries { is_cut_only_by_cap(entry, entries) }
 

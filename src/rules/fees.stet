@@ -14,8 +14,9 @@ pub spec fn follows_terms(entry: Entry, clients: Map<Text, Terms>) -> Bool {
 }
 
 // The entry bills less than one increment more than the real minutes in its spans, and those that a
-// minimum added.
-pub spec fn is_rounded_once(entry: Entry, clients: Map<Text, Terms>) -> Bool {
+// minimum added. That follows from `follows_terms`, which restates each step of a charge. This is
+// the harm to rule out, and names no step, so a slip in both a step and its rule can't hide it.
+pub spec fn is_not_padded(entry: Entry, clients: Map<Text, Terms>) -> Bool {
   clients.get(entry.tally.task.client) is some(agreed)
     and entry.charge.billed.exact_total()
       < entry.tally.spans.sum(span => span.stop - span.start)

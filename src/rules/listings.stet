@@ -8,7 +8,8 @@ import ../timers { Minute, Task }
 import ../trips
 import ./minutes { is_kept_in }
 
-spec fn was_at_desk(run: Run, minute: Int, set_aside: [SetAside]) -> Bool {
+// This is `trips.was_at_desk`, said of a kept run in place of a session.
+spec fn is_earlier_work(run: Run, minute: Int, set_aside: [SetAside]) -> Bool {
   run.task.activity == :work and run.start < minute and is_kept_in(run, minute, set_aside)
 }
 
@@ -21,7 +22,7 @@ spec fn is_kept_trip(run: Run, set_aside: [SetAside]) -> Bool {
 pub spec fn lists_left_on(bill: Bill, all: [Run]) -> Bool {
   (every trip in all {
     if is_kept_trip(trip, bill.set_aside)
-        and all.any(work => was_at_desk(work, trip.start, bill.set_aside)) {
+        and all.any(work => is_earlier_work(work, trip.start, bill.set_aside)) {
       trips.is_listed(trip.task, trip.start, bill.left_on)
     }
   })
@@ -33,16 +34,16 @@ pub spec fn lists_left_on(bill: Bill, all: [Run]) -> Bool {
       )
         and any work in all {
           forgotten.is_same(Session { task: item.work, span: item.work_span }, work)
-            and was_at_desk(work, item.start, bill.set_aside)
+            and is_earlier_work(work, item.start, bill.set_aside)
             and every other in all {
-              if was_at_desk(other, item.start, bill.set_aside) { other.start <= work.start }
+              if is_earlier_work(other, item.start, bill.set_aside) { other.start <= work.start }
             }
         }
     }
 }
 
 // A run for the task began in the minute, and both an earlier one for it and one for another task
-// were going. Runs that are set aside play no part.
+// were going. This is `doubled.is_doubled`, said of kept runs in place of sessions.
 spec fn was_doubled(task: Task, minute: Int, all: [Run], set_aside: [SetAside]) -> Bool {
   all.any(run => run.task == task and run.start == minute and is_kept_in(run, minute, set_aside))
     and all.any(

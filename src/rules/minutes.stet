@@ -1,4 +1,8 @@
 // What `billing.bill` claims about real minutes: which are billed, and to which task.
+//
+// The steps of billing only see sessions, which are the runs that weren't set aside. A caller never
+// sees those, so the rules here and in listings.stet speak of all the runs, and of the bill's own
+// list of those that are set aside.
 import ../bills { Bill, Entry }
 import ../forgotten { SetAside }
 import ../overlaps
@@ -24,8 +28,8 @@ pub spec fn bills_kept_minutes(bill: Bill, all: [Run]) -> Bool {
 }
 
 // A run for the task was going in the minute, and all the others that were going give way to it.
-// Runs that are set aside play no part.
-pub spec fn deserves(task: Task, minute: Int, all: [Run], set_aside: [SetAside]) -> Bool {
+// This is `overlaps.deserves`, said of kept runs in place of sessions, and is proved from it.
+pub spec fn has_best_run(task: Task, minute: Int, all: [Run], set_aside: [SetAside]) -> Bool {
   any winner in all {
     winner.task == task and is_kept_in(winner, minute, set_aside) and every other in all {
       if is_kept_in(other, minute, set_aside) {
@@ -38,7 +42,7 @@ pub spec fn deserves(task: Task, minute: Int, all: [Run], set_aside: [SetAside])
 pub spec fn is_awarded_fairly(bill: Bill, all: [Run]) -> Bool {
   every entry in bill.entries {
     every minute: Minute {
-      if entry.tally.has(minute) { deserves(entry.tally.task, minute, all, bill.set_aside) }
+      if entry.tally.has(minute) { has_best_run(entry.tally.task, minute, all, bill.set_aside) }
     }
   }
 }
