@@ -82,3 +82,12 @@ test "a bill that can't be written out exits with 3" with scenarios {
     expect command.wait_for_exit(5s) == 3
   })
 }
+
+test "--csv and --statement can be repeated, before or after the files" with scenarios {
+  flag = each("--csv", "--statement")
+  chosen = "terms timers --client Acme --from 2027-01-01 --to 2027-01-31"
+  with_example(() => {
+    once = run_command("{chosen} {flag}")
+    expect once.exit_code == 0 and run_command("{flag} {chosen} {flag}") == once
+  })
+}

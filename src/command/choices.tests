@@ -129,6 +129,26 @@ test "a period keeps a trip's warning by the work timer's minutes, and not by th
   }
 }
 
+// README.md gives this limit. The warning names the hour from 10 to 11, which the two timers share.
+test "a period keeps a trip's warning only by the one joined timer that it names" with scenarios {
+  timers = """
+    Date: 2027-01-31
+    9 PM to 11 PM; Acme; Merger; work; drafting
+    10 PM to 3 AM on 2027-02-01; Acme; Merger; work; drafting
+    10:30 PM to 2 AM on 2027-02-01; Baker; Lease; travel; train
+    """
+  expect run_on(timers, "--client Acme --from 2027-02-01") == CommandResult {
+    stdout: """
+      The total is 900 dollars, for 3 hours.
+      Acme is billed 900 dollars, for 3 hours.
+
+      Monday, February 1, 2027 has 1 entry.
+      Entry 1. This is work for Acme on Merger, drafting. It comes to 900 dollars, for 3 hours. You spent 3 hours, from midnight to 3 AM.
+
+      """,
+  }
+}
+
 const needs_all_three: Str = "With --statement, give all three of --client, --from and --to."
 
 table Misuse       | flags: Str                                      | advice: Str {

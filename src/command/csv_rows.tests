@@ -46,3 +46,20 @@ test "the CSV only adds an apostrophe to a name that could run as a formula" wit
   expect csv.rows(result.stdout, ',')[1]
     == ["2027-01-04", cell, cell, "work", cell, "60", "0", "300.00"]
 }
+
+test "only a cell that begins a formula gains an apostrophe, and --csv can be repeated"
+    with scenarios {
+  timers = """
+    Date: 2027-01-04
+    9 AM to 10 AM; Acme; '456 patent; work; fees,+costs
+    10 AM to 11 AM; Baker; @Home; call; -5%
+    11 AM to noon; Baker; Lease; work; =1+1
+    """
+  expect run_on(timers, "--csv --csv") == CommandResult {
+    stdout: csv_of("""
+      2027-01-04,Acme,'456 patent,work,"fees,+costs",60,0,300.00
+      2027-01-04,Baker,'@Home,call,-5%,60,0,240.00
+      2027-01-04,Baker,Lease,work,'=1+1,60,0,240.00
+      """),
+  }
+}

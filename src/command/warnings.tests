@@ -165,3 +165,74 @@ test "set-aside timers are announced first, then trips, and then timers of under
       """,
   }
 }
+
+test "all five kinds of thing to check come in their own order, and not by time" with scenarios {
+  timers = """
+    Date: 2027-01-04
+    7 AM to 7 AM; Baker; Lease; call; voicemail
+    8 AM to 9 AM; Acme; Merger; work; drafting
+    8:30 AM to 9:30 AM; Baker; Lease; travel; taxi
+    8:48 AM to 8:54 AM; Acme; Merger; work; drafting
+    10 AM to 10:30 AM; Baker; Lease; call; landlord
+    10 AM to 10:30 AM; Acme; Merger; call; bank
+    1 PM onward; Baker; Lease; work; research
+    2 PM to 3 PM; Baker; Lease; work; research
+    """
+  expect run_on(timers) == CommandResult {
+    stdout: """
+      The total is 810 dollars, for 3 hours.
+      Acme is billed 450 dollars, for 1 hour and 30 minutes.
+      Baker is billed 360 dollars, for 1 hour and 30 minutes.
+
+      You have 5 things to check.
+      A timer was set aside and is not billed. It is work for Baker on Lease, research. Counting any restarts, it ran from 1 PM on Monday, January 4, 2027, and was never stopped. Give it a stop time. This task had another timer going too, so 1 hour of that time still counted, starting at 2 PM on Monday, January 4, 2027. Either timer may have been left running, so check both.
+      On Monday, January 4, 2027, two timers started together and stopped together. By alphabetical order, 30 minutes went to a call for Acme on Merger, bank. The other timer is a call for Baker on Lease, landlord. If that is wrong, correct one of them.
+      A work timer was already running when a trip began, and may have been left on. The trip is travel for Baker on Lease, taxi. It began at 8:30 AM on Monday, January 4, 2027. The timer is work for Acme on Merger, drafting. If you had stopped working, correct its stop time.
+      A timer started and stopped in the same minute, and is not billed. It is a call for Baker on Lease, voicemail. It was at 7 AM on Monday, January 4, 2027. To bill it, give it a later stop time.
+      A timer began while another for its task was still running, so time may have gone to the wrong task. It is work for Acme on Merger, drafting. It began at 8:48 AM on Monday, January 4, 2027. Correct the two so that they do not overlap.
+
+      Monday, January 4, 2027 has 5 entries.
+      Entry 1. This is work for Acme on Merger, drafting. It comes to 300 dollars, for 1 hour. You spent 1 hour, from 8 AM to 9 AM.
+      Entry 2. This is travel for Baker on Lease, taxi. It comes to 120 dollars, for 30 minutes. You spent 30 minutes, from 9 AM to 9:30 AM. Of the trip, 30 minutes counted instead as work for Acme on Merger, drafting.
+      Entry 3. This is a call for Acme on Merger, bank. It comes to 150 dollars, for 30 minutes. You spent 30 minutes, from 10 AM to 10:30 AM.
+      Entry 4. This is a call for Baker on Lease, landlord. Nothing is billed. All of its time went to other tasks. It lost a tie for 30 minutes to a call for Acme on Merger, bank.
+      Entry 5. This is work for Baker on Lease, research. It comes to 240 dollars, for 1 hour. You spent 1 hour, from 2 PM to 3 PM.
+
+      """,
+  }
+}
+
+test "a long timer is set aside unless each of its parts is confirmed" with scenarios {
+  terms = """
+    Time zone: America/Chicago
+    Longest timer: 6 hours
+
+    Client: Acme
+    Rate: 300 dollars
+
+    Client: Baker
+    Rate: 240 dollars
+    """
+  timers = """
+    Date: 2027-01-04
+    8 AM to 3 PM; Acme; Merger; work; trial; confirmed
+    11 PM to 4:30 AM on 2027-01-05; Baker; Lease; work; research
+    Date: 2027-01-05
+    9 AM to noon; Acme; Merger; work; trial; confirmed
+    noon to 4 PM; Acme; Merger; work; trial
+    """
+  expect run_on(timers, terms: terms) == CommandResult {
+    stdout: """
+      The total is 2,100 dollars, for 7 hours.
+      Acme is billed 2,100 dollars, for 7 hours.
+
+      You have 2 things to check.
+      A timer was set aside and is not billed. It is work for Baker on Lease, research. Counting any restarts, it ran from 11 PM on Monday, January 4, 2027, to 4:30 AM on Tuesday, January 5, 2027. That is 5 hours and 30 minutes through the night. Correct it, or mark each of its parts confirmed.
+      A timer was set aside and is not billed. It is work for Acme on Merger, trial. Counting any restarts, it ran from 9 AM on Tuesday, January 5, 2027, to 4 PM on Tuesday, January 5, 2027. That is 7 hours without a break. Correct it, or mark each of its parts confirmed.
+
+      Monday, January 4, 2027 has 1 entry.
+      Entry 1. This is work for Acme on Merger, trial. It comes to 2,100 dollars, for 7 hours. You spent 7 hours, from 8 AM to 3 PM.
+
+      """,
+  }
+}

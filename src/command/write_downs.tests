@@ -49,3 +49,31 @@ test "a bad write-down is a mistake, even for another client and month" with sce
     stderr: "Line 4 of the timers file needs fixing. That is more than the entry's fee, which is 60 dollars.\n",
   }
 }
+
+test "a write-down above its fee is reported before a later one that can't be read" with scenarios {
+  timers = """
+    Date: 2027-01-04
+    Write down 300.01 dollars; Acme; Merger; work; drafting
+    Write down 0 dollars; Baker; Lease; call; landlord
+    9 AM to 10 AM; Acme; Merger; work; drafting
+    """
+  expect run_on(timers) == CommandResult {
+    exit_code: 1,
+    stderr: "Line 2 of the timers file needs fixing. That is more than the entry's fee, which is 300 dollars.\n",
+  }
+}
+
+test "a timer that can't be read keeps a write-down from being compared with its fee"
+    with scenarios {
+  timers = """
+    Date: 2027-01-04
+    Write down 300.01 dollars; Acme; Merger; work; drafting
+    Write down 0 dollars; Baker; Lease; call; landlord
+    9 AM to 10 AM; Acme; Merger; work; drafting
+    2:00 to 3:00; Baker; Lease; call; landlord
+    """
+  expect run_on(timers) == CommandResult {
+    exit_code: 1,
+    stderr: "Line 3 of the timers file needs fixing. The amount to write down has to be above zero.\n",
+  }
+}
