@@ -16,6 +16,10 @@ test "a client's name matches as in the files" {
 test "a client that's unknown, or could be either of two, is refused" {
   practice = with_clients(["Acme", "ACME"])
   expect choose(practice, each("Cole", "", "acme"), none, none) fails BadChoice { .. }
+  expect choose(practice, "acme", none, none) fails BadChoice {
+    advice: "The terms have more than one client named acme. Give the name as it is in the terms.",
+  }
+
   expect choose(practice, "ACME", none, none).client == "ACME"
 }
 

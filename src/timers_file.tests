@@ -48,7 +48,7 @@ fn with_clients(names: [Str]) -> Practice {
 test "a name that could be either of two clients is refused" {
   expect read("Date: 2027-01-04\n9 AM to 10 AM; Acme; Merger; work; drafting", with_clients([
     "Acme", "ACME",
-  ])) fails BadLine { number: 2, .. }
+  ])) fails BadLine { number: 2, advice: "The terms have more than one client named Acme." }
 }
 
 test "whoever the clients are, a timer goes to the only one that sounds like its name" (
@@ -287,6 +287,26 @@ test "of several mistakes, the first that can be known is reported" {
   expect monday_bill([free, zero, zero, an_hour]) fails BadLine { number: 3, .. }
   expect monday_bill([zero, "9 AM; Acme"]) fails BadLine { number: 2, .. }
   expect monday_bill([free, "9 AM; Acme"]) fails BadLine { number: 3, .. }
+}
+
+fn advice_on(line: Str) -> Text {
+  _ = monday_bill([line]) catch mistake { return mistake.advice }
+  panic("the line has a mistake")
+}
+
+test "a timer's mistakes are reported from left to right" {
+  expect advice_on("soon; Cole; ; nap; ").starts_with("Begin with the times")
+  expect advice_on("9 AM onward; Cole; ; nap; ") == "The terms have no client named Cole."
+  expect advice_on("9 AM onward; Acme; ; nap; ") == "A timer needs both a matter and a description."
+  expect advice_on("9 AM onward; Acme; Will; nap; ") == "The activity can be work, call or travel."
+}
+
+test "a write-down's missing name is reported first, and then the rest from left to right" {
+  expect advice_on(each("Write down 0; Cole; ; nap; a", "Write down 0; Cole; Will; nap; "))
+    == "A write-down needs both a matter and a description."
+  expect advice_on("Write down 0; Cole; Will; nap; a").starts_with("The amount to write down")
+  expect advice_on("No charge; Cole; Will; nap; a") == "The terms have no client named Cole."
+  expect advice_on("No charge; Acme; Will; nap; a") == "The activity can be work, call or travel."
 }
 
 test "reading only the timers doesn't drop a write-down without a word" {
