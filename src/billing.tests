@@ -1,17 +1,14 @@
-import zone { Zone }
-import ./samples { at, chicago, drafting, research, timer }
+import ./samples { acme_and_baker, at, chicago, drafting, research, riding, timer }
 import ./sheets { DrawnPractice, Sheet, practice_of, timers_of }
 import ./tally { Loss }
 import ./terms { Minutes, OfficeHours, weekdays }
 import ./timers { Span }
 
-const riding = Task { ..drafting, activity: :travel, description: "train" }
 const reading = Task { ..drafting, matter: "Audit", description: "reading" }
 
+// Baker's increments are longer than Acme's, so that an entry shows whose terms it got.
 fn practice(acme: Terms = Terms { rate: 300 }) -> Practice {
-  clients =
-    Map.of_pairs<Text, Terms>([("Acme", acme), ("Baker", Terms { rate: 200, increment: 15 })])
-  Practice { zone: Zone.new_utc(), clients }
+  acme_and_baker(acme, Terms { rate: 200, increment: 15 })
 }
 
 // Lists each entry as its description, its real minutes and its billed minutes.

@@ -1,8 +1,8 @@
 import ./billing
 import ./bills { Bill }
-import ./samples { at, drafting, research, timer }
+import ./samples { acme_and_baker, at, drafting, research, timer }
 import ./sheets { DrawnPractice, Sheet, practice_of, timers_of, with_many_calls }
-import ./terms { OfficeHours, Practice }
+import ./terms { OfficeHours }
 import ./timers { Timer }
 
 const landlord = Task { ..research, activity: :call, description: "landlord" }
@@ -11,9 +11,7 @@ const twelve = Terms { rate: 240, minimum_call: 12 }
 
 // Lists the minutes that were added to each entry. Acme has no minimum.
 fn added(timers: [Timer], baker: Terms = twelve) -> List<Int> {
-  clients = Map.of_pairs<Text, Terms>([("Acme", Terms { rate: 300 }), ("Baker", baker)])
-  bill = billing.bill(Practice { zone: Zone.new_utc(), clients }, timers)
-  bill.entries.map(entry => Int(entry.charge.made_up))
+  billing.bill(acme_and_baker(baker: baker), timers).entries.map(entry => Int(entry.charge.made_up))
 }
 
 test "each call is made up separately, and a long one makes up for no other" {
@@ -89,9 +87,9 @@ test "a minimum takes no real minute, and changes nothing for a client that has 
 }
 
 test "a minimum's minutes use up the cap, and leave a later entry's real minutes alone" {
-  clients = Map.of_pairs<Text, Terms>([("Baker", Terms { ..twelve, daily_cap: 60 })])
+  practice = acme_and_baker(baker: Terms { ..twelve, daily_cap: 60 })
   timers = [timer(landlord, at(9), at(9, 3)), timer(research, at(10), at(10, 54))]
-  entries = billing.bill(Practice { zone: Zone.new_utc(), clients }, timers).entries
+  entries = billing.bill(practice, timers).entries
   expect entries.map(entry => (Int(entry.charge.worked.total()), Int(entry.charge.billed.total())))
     == [(3, 12), (54, 48)]
 }

@@ -1,11 +1,5 @@
-import zone { Zone }
 import ./billing
-import ./samples { at, drafting, january, research, timer }
-import ./terms { Terms }
-
-fn with_clients(all: [Str]) -> Practice {
-  Practice { zone: Zone.new_utc(), clients: Map.of(all, name => (Text(name), Terms { rate: 60 })) }
-}
+import ./samples { at, drafting, january, research, timer, with_clients }
 
 test "a client's name matches as in the files" {
   name = each("O\u{2019}Neil, Inc.", "o'neil, inc", " O'Neil,\u{a0} Inc.\u{200b} ")

@@ -1,8 +1,4 @@
-import ./samples { at, drafting, research }
-
-fn session(task: Task, from: Int, to: Int) -> Session {
-  Session { task, span: Span { start: at(from), stop: at(to) } }
-}
+import ./samples { at, drafting, research, session }
 
 fn found_in(sessions: [Session]) -> List<(Task, Minute)> {
   find(sessions.sorted_by(each => each.span.start)).map(item => (item.task, item.start))

@@ -1,8 +1,7 @@
-import zone { Zone }
 import ./billing
-import ./samples { at, timer }
+import ./samples { at, timer, with_clients }
 import ./sheets { DrawnPractice, Sheet, practice_of, timers_of }
-import ./terms { Dollars, Practice, Terms }
+import ./terms { Dollars }
 import ./timers { Task }
 
 test "the rows read back as the entries that bill something" (sheet: Sheet, drawn: DrawnPractice) {
@@ -29,9 +28,7 @@ test "the rows read back as the entries that bill something" (sheet: Sheet, draw
 // The CSV of an entry that has this as its client, its matter and its description.
 fn written_with(name: Str) -> Text {
   task = Task { client: name, matter: name, activity: :work, description: name }
-  clients = Map.of_pairs<Text, Terms>([(name, Terms { rate: 300 })])
-  practice = Practice { zone: Zone.new_utc(), clients }
-  write(billing.bill(practice, [timer(task, at(9), at(10))]).entries)
+  write(billing.bill(with_clients([name]), [timer(task, at(9), at(10))]).entries)
 }
 
 fn cells_for(name: Str) -> List<Text> {

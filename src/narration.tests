@@ -1,16 +1,14 @@
 import ./billing
-import ./samples { at, chicago, drafting, january, research, timer }
+import ./samples { acme_and_baker, at, chicago, drafting, january, research, riding, timer }
 import ./sheets { DrawnPractice, Sheet, practice_of, timers_of }
 import ./terms { Practice }
 import ./timers { Minute, Timer }
 import ./write_downs { WriteDown }
 
-const riding = Task { ..drafting, activity: :travel, description: "train" }
 const plain = Terms { rate: 300 }
 
 fn bill_for(timers: [Timer], acme: Terms = plain) -> Bill {
-  clients = Map.of_pairs<Text, Terms>([("Acme", acme), ("Baker", Terms { rate: 200 })])
-  billing.bill(Practice { zone: Zone.new_utc(), clients }, timers)
+  billing.bill(acme_and_baker(acme), timers)
 }
 
 fn first_entry(timers: [Timer], acme: Terms = plain) -> List<Text> {
@@ -270,7 +268,7 @@ fn in_words(cents: Int, minutes: Int) -> Text {
 
 test "times and dates are spoken in the practice's zone" {
   local = chicago()
-  practice = Practice { zone: local, clients: Map.of_pairs<Text, Terms>([("Acme", plain)]) }
+  practice = Practice { ..acme_and_baker(), zone: local }
   expect read_aloud(billing.bill(practice, [timer(drafting, at(26), at(27))]), local).ends_with("""
     Monday, January 4, 2027 has 1 entry.
     Entry 1. This is work for Acme on Merger, drafting. It comes to 300 dollars, for 1 hour. You spent 1 hour, from 8 PM to 9 PM.

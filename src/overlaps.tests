@@ -1,11 +1,6 @@
-import ./samples { at, drafting, research }
+import ./samples { at, drafting, research, riding, session }
 
 const phoning = Task { ..research, activity: :call }
-const riding = Task { ..drafting, activity: :travel }
-
-fn session(task: Task, from: Int, to: Int) -> Session {
-  Session { task, span: Span { start: at(from), stop: at(to) } }
-}
 
 // Lists each stretch as its first hour, the hour at which it ends, and its winner.
 fn winners(sessions: [Session]) -> List<(Int, Int, Int)> {

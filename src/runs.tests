@@ -1,6 +1,4 @@
-import ./samples { at, drafting, research, timer }
-
-fn run(task: Task, start: Minute, stop: Minute?) -> Run { Run { task, start, stop } }
+import ./samples { at, drafting, research, run, timer }
 
 test "a restart without a gap leaves one run, whatever the order" {
   expect join([timer(drafting, at(10), at(11)), timer(drafting, at(9), at(10))])

@@ -1,8 +1,11 @@
-// Tasks and times that the tests share.
+// Tasks, times and practices that the tests share.
 import time { Date }
 import tzdata
 import zone { Zone }
-import ./timers { Minute, Task, Timer, minute_at }
+import ./overlaps { Session }
+import ./runs { Run }
+import ./terms { Practice, Terms }
+import ./timers { Minute, Span, Task, Timer, minute_at }
 
 pub const drafting = Task {
   client: "Acme",
@@ -17,6 +20,8 @@ pub const research = Task {
   activity: :work,
   description: "research",
 }
+
+pub const riding = Task { ..drafting, activity: :travel, description: "train" }
 
 pub fn chicago() -> Zone { tzdata.load("America/Chicago") else panic("that's a zone") }
 
@@ -33,3 +38,24 @@ pub fn at(hour: Int, minute: Int = 0) -> Minute {
 pub fn january(day: Int) -> Date { Date.of(2027, 1, day) else panic("that's a date") }
 
 pub fn timer(task: Task, start: Minute, stop: Minute?) -> Timer { Timer { task, start, stop } }
+
+pub fn run(task: Task, start: Minute, stop: Minute?) -> Run { Run { task, start, stop } }
+
+// It goes from one hour to another, counted as for `at`.
+pub fn session(task: Task, from: Int, to: Int) -> Session {
+  Session { task, span: Span { start: at(from), stop: at(to) } }
+}
+
+// Acme and Baker, in UTC.
+pub fn acme_and_baker(
+  acme: Terms = Terms { rate: 300 },
+  baker: Terms = Terms { rate: 200 },
+) -> Practice {
+  clients = Map.of_pairs<Text, Terms>([("Acme", acme), ("Baker", baker)])
+  Practice { zone: Zone.new_utc(), clients }
+}
+
+// These clients, in UTC. Each pays a dollar a minute.
+pub fn with_clients(all: [Str]) -> Practice {
+  Practice { zone: Zone.new_utc(), clients: Map.of(all, name => (Text(name), Terms { rate: 60 })) }
+}

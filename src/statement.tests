@@ -1,14 +1,12 @@
-import zone { Zone }
 import ./billing
 import ./bills { Bill }
-import ./samples { at, drafting, january, timer }
+import ./samples { acme_and_baker, at, drafting, january, timer }
 import ./sheets { DrawnPractice, Sheet, day_of, practice_of, timers_of }
-import ./terms { Practice }
 import ./timers { Timer }
 import ./write_downs { Reduction, WriteDown }
 
 fn for_acme(timers: [Timer], acme: Terms = Terms { rate: 300 }) -> List<Text> {
-  practice = Practice { zone: Zone.new_utc(), clients: Map.of_pairs<Text, Terms>([("Acme", acme)]) }
+  practice = acme_and_baker(acme)
   choice = choices.choose(practice, "Acme", january(1), january(31))
   write(billing.bill(practice, timers).entries, choice).lines().map(line => Text(line))
 }

@@ -1,16 +1,9 @@
 import tzdata
 import ./calendar
-import ./phrases { BadLine }
-import ./samples { at, chicago, drafting, research, timer, utc_minute }
-import ./sheets { DrawnPractice, Sheet, practice_of, timers_of }
-import ./terms { Terms }
-
-fn practice(local: Zone = Zone.new_utc()) -> Practice {
-  Practice {
-    zone: local,
-    clients: Map.of(["Acme", "Baker"], name => (Text(name), Terms { rate: 1 })),
-  }
+import ./samples {
+  acme_and_baker, at, chicago, drafting, research, timer, utc_minute, with_clients,
 }
+import ./sheets { DrawnPractice, Sheet, practice_of, timers_of }
 
 test "timers are read, and names are matched without their capitals or spacing" {
   expect read(
@@ -23,7 +16,7 @@ test "timers are read, and names are matched without their capitals or spacing" 
       date: 2027-01-05
       4 PM onward; Baker; Lease; call; research
       """,
-    practice(),
+    acme_and_baker(),
   )
     == [
       timer(drafting, at(9), at(10, 30)),
@@ -37,12 +30,8 @@ test "a comment doesn't swallow the timer on the next line, however the line end
   ending = each("\r", "\u{2028}")
   expect read(
     "Date: 2027-01-04\n# morning{ending}9 AM to 10 AM; Acme; Merger; work; drafting",
-    practice(),
+    acme_and_baker(),
   ) == [timer(drafting, at(9), at(10))]
-}
-
-fn with_clients(names: [Str]) -> Practice {
-  Practice { ..practice(), clients: Map.of(names, name => (Text(name), Terms { rate: 1 })) }
 }
 
 test "a name that could be either of two clients is refused" {
@@ -90,16 +79,17 @@ test "a bad timer is refused, with its line" {
     "1 PM to 2 PM; Acme; Merger; work; drafting; sure",
     "Date: 2027-02-30",
   )
-  expect read("Date: 2027-01-04\n{line}", practice()) fails BadLine { number: 2, .. }
+  expect read("Date: 2027-01-04\n{line}", acme_and_baker()) fails BadLine { number: 2, .. }
 }
 
-expect read("1 PM to 2 PM; Acme; Merger; work; drafting", practice()) fails BadLine {
+expect read("1 PM to 2 PM; Acme; Merger; work; drafting", acme_and_baker()) fails BadLine {
   number: 1,
   ..,
 }
 
 fn in_chicago(date: Str, times: Str) -> List<Timer> {
-  read("Date: {date}\n{times}; Acme; Merger; work; drafting", practice(chicago()))
+  practice = Practice { ..acme_and_baker(), zone: chicago() }
+  read("Date: {date}\n{times}; Acme; Merger; work; drafting", practice)
 }
 
 test "a timer has its real length when the clocks change" {
@@ -144,10 +134,10 @@ test "midnight to midnight could be a whole day or no time, so it has to say whi
   expect in_chicago("2027-01-04", "midnight to midnight on 2027-01-04")
     == [timer(drafting, at(6), at(6))]
 
-  havana = practice(tzdata.load("America/Havana") else panic("that's a zone"))
+  havana = tzdata.load("America/Havana") else panic("that's a zone")
   expect read(
     "Date: 2027-11-07\nthe first midnight to the second midnight; Acme; Merger; work; drafting",
-    havana,
+    Practice { ..acme_and_baker(), zone: havana },
   ) == [timer(drafting, utc_minute("2027-11-07T04:00"), utc_minute("2027-11-07T05:00"))]
 }
 
@@ -203,12 +193,7 @@ test "any date and times are read or refused, without a panic" (
 
 // The lines begin at line 2. Acme pays a dollar a minute.
 fn monday_bill(lines: [Str]) -> Bill {
-  own = Practice {
-    ..practice(),
-    clients: Map.of_pairs<Text, Terms>([("Acme", Terms { rate: 60 })]),
-  }
-
-  read_bill("Date: 2027-01-04\n{lines.join("\n")}", own)
+  read_bill("Date: 2027-01-04\n{lines.join("\n")}", with_clients(["Acme"]))
 }
 
 const an_hour: Str = "9 AM to 10 AM; Acme; Merger; work; drafting"
@@ -232,7 +217,7 @@ test "a write-down is for the date that it's below, even if its timer began the 
     advice: "Tuesday, January 5, 2027 has no entry for that task. Check the date and the names.",
   }
 
-  expect read_bill("{free}\nDate: 2027-01-04\n{an_hour}", practice()) fails BadLine {
+  expect read_bill("{free}\nDate: 2027-01-04\n{an_hour}", acme_and_baker()) fails BadLine {
     number: 1,
     ..,
   }
@@ -310,7 +295,10 @@ test "a write-down's missing name is reported first, and then the rest from left
 }
 
 test "reading only the timers doesn't drop a write-down without a word" {
-  expect read("Date: 2027-01-04\n{an_hour}\n{free}", practice()) fails BadLine { number: 3, .. }
+  expect read("Date: 2027-01-04\n{an_hour}\n{free}", acme_and_baker()) fails BadLine {
+    number: 3,
+    ..,
+  }
 }
 
 test "any amount is read or refused, without a panic" (noise: Text) {

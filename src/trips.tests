@@ -1,11 +1,4 @@
-import ./samples { at, drafting, research }
-import ./timers { Span }
-
-const riding = Task { ..drafting, activity: :travel, description: "train" }
-
-fn session(task: Task, from: Int, to: Int) -> Session {
-  Session { task, span: Span { start: at(from), stop: at(to) } }
-}
+import ./samples { at, drafting, research, riding, session }
 
 // Returns the work that's named for a trip from 2 PM to 5 PM.
 fn named(others: List<Session>) -> List<Task> {

@@ -1,20 +1,14 @@
-import zone { Zone }
 import ./billing
-import ./samples { at, drafting, research, timer }
-import ./terms { Practice, Terms }
+import ./samples { acme_and_baker, at, drafting, january, research, riding, timer }
+import ./terms { Terms }
 
-const monday = Date { year: 2027, month: 1, day: 4 }
-const tuesday = Date { year: 2027, month: 1, day: 5 }
+const monday = january(4)
+const tuesday = january(5)
 const reading = Task { ..drafting, description: "reading" }
-const riding = Task { ..drafting, activity: :travel }
 
 // On Monday, research interrupts drafting, the cap cuts reading, and reading replaces a whole trip.
 fn two_days() -> Bill {
-  clients = Map.of_pairs<Text, Terms>([
-    ("Acme", Terms { rate: 300, daily_cap: 60 }),
-    ("Baker", Terms { rate: 200 }),
-  ])
-  billing.bill(Practice { zone: Zone.new_utc(), clients }, [
+  billing.bill(acme_and_baker(Terms { rate: 300, daily_cap: 60 }), [
     timer(drafting, at(9), at(10)),
     timer(research, at(9, 10), at(9, 40)),
     timer(reading, at(11), at(12)),
