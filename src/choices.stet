@@ -2,9 +2,8 @@
 import time { Date }
 import ./bills { Entry }
 import ./calendar { Period }
-import ./names
+import ./client_names
 import ./terms { Practice }
-import ./words { sentence }
 
 // The client is spelled as in the terms. If it's none, every client is chosen.
 pub type Choice { pub readonly client: Text? = none, pub readonly period: Period = Period {} }
@@ -16,18 +15,6 @@ pub const everything = Choice {}
 // What to correct, in whole sentences.
 pub data BadChoice { advice: Text }
 
-// A caller's practice may have several clients that sound alike, so the exact name is tried first.
-fn client_named(practice: Practice, name: Str) -> Text {
-  if practice.clients.has(name) { return name }
-  heard = names.key(name)
-  alike = practice.clients.keys()
-    .filter(client => names.key(client) == heard and not names.is_blank(name))
-  if alike is [only] { return only }
-  how_many = if alike.is_empty() { "no client" } else { "more than one client" }
-  problem = sentence("The terms have {how_many} named {name}")
-  fail BadChoice { advice: "{problem} Give the name as it is in the terms." }
-}
-
 pub fn choose(practice: Practice, client: Str?, from: Date?, to: Date?) -> Choice {
   if from is some(first) and to is some(last) and last < first {
     fail BadChoice { advice: "The period ends before it begins. Correct one of its dates." }
@@ -35,7 +22,11 @@ pub fn choose(practice: Practice, client: Str?, from: Date?, to: Date?) -> Choic
 
   period = Period { from, to }
   name = client else return Choice { period }
-  Choice { client: client_named(practice, name), period }
+  found = client_names.for_choice(practice, name) catch mistake {
+    fail BadChoice { advice: "{mistake.advice} Give the name as it is in the terms." }
+  }
+
+  Choice { client: found, period }
 }
 
 pub spec fn is_for(entry: Entry, client: Text?, period: Period) -> Bool {

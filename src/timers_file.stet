@@ -5,6 +5,7 @@ import time { Date }
 import zone { Zone }
 import ./billing
 import ./bills { Bill }
+import ./client_names
 import ./clock_times { read_date, read_times }
 import ./names
 import ./phrases { BadLine, refuse }
@@ -47,7 +48,7 @@ fn usual_spelling(edit known: Spellings, name: Str) -> Text {
 data WriteDownLine { number: Int, typed: WriteDown }
 
 type Reader {
-  clients: Map<Text, List<Text>>,  // A caller's practice may have several that sound alike.
+  clients: client_names.Index,
   matters: Spellings = Map(),
   descriptions: Spellings = Map(),
   date: Date? = none,
@@ -57,16 +58,6 @@ type Reader {
   // The first write-down that couldn't be read. The timers below it are still needed, to tell
   // whether one above it is wrong too.
   unreadable: BadLine? = none,
-}
-
-fn Reader.client_named(self, name: Str) -> Text {
-  if names.is_blank(name) or @clients.get(names.key(name)) is not some(alike) {
-    fail refuse(words.sentence("The terms have no client named {name}"))
-  }
-
-  [only] =
-    alike else fail refuse(words.sentence("The terms have more than one client named {name}"))
-  only
 }
 
 fn Reader.read_write_down(self, line: Str) -> WriteDown {
@@ -84,7 +75,7 @@ fn Reader.read_write_down(self, line: Str) -> WriteDown {
     date,
     amount: read_amount(amount.lower_ascii()),
     task: Task {
-      client: @client_named(client),
+      client: @clients.find(client),
       matter,
       activity: read_activity(activity),
       description,
@@ -131,7 +122,7 @@ fn Reader.add_line(edit self, line: Str, local: Zone) {
 
   (start, stop) = read_times(times.lower_ascii(), date, local)
   task = Task {
-    client: @client_named(client),
+    client: @clients.find(client),
     matter: usual_spelling(edit @matters, matter),
     activity: read_activity(activity),
     description: usual_spelling(edit @descriptions, description),
@@ -140,9 +131,7 @@ fn Reader.add_line(edit self, line: Str, local: Zone) {
   @timers.push(Timer { task, start, stop, is_confirmed })
 }
 
-fn Reader.new(practice: Practice) -> Reader {
-  Reader { clients: practice.clients.keys().group_by(name => names.key(name)) }
-}
+fn Reader.new(practice: Practice) -> Reader { Reader { clients: client_names.Index(practice) } }
 
 // Times are in the practice's zone, and every timer has to be for one of its clients. A write-down
 // is refused, since the timers alone would bill what she meant to take off.
