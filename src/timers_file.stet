@@ -14,9 +14,31 @@ import ./timers { Activity, Task, Timer }
 import ./words
 import ./write_downs { Problem, Reduction, WriteDown }
 
-fn read_activity(text: Str) -> Activity {
-  Activity.from_name(text.lower_ascii())
+// The five parts of a timer or a write-down. It opens with its times or its amount.
+data Parts { opening: Str, client: Str, matter: Str, activity: Str, description: Str }
+
+fn split_line(line: Str) -> List<Str> { line.split(';').map(part => part.trim()) }
+
+fn five_parts(all: [Str]) -> Parts? {
+  [opening, client, matter, activity, description] = all else return none
+  Parts { opening, client, matter, activity, description }
+}
+
+// `kind` is "timer" or "write-down".
+fn check_name(name: Str, kind: Str) {
+  if names.is_blank(name) {
+    fail refuse("A {kind} needs both a matter and a description.")
+  }
+}
+
+// The client is spelled as in the terms, and the matter and the description as they were typed.
+fn Parts.task(self, clients: client_names.Index, kind: Str) -> Task {
+  client = clients.find(@client)
+  check_name(@matter, kind)
+  activity = Activity.from_name(@activity.lower_ascii())
     else fail refuse("The activity can be work, call or travel.")
+  check_name(@description, kind)
+  Task { client, matter: @matter, activity, description: @description }
 }
 
 fn is_write_down(line: Str) -> Bool {
@@ -36,12 +58,9 @@ fn read_amount(text: Str) -> Reduction? {
 // Names that sound alike all get the first one's spelling.
 type Spellings = Map<Text, Text>
 
-fn usual_spelling(edit known: Spellings, name: Str) -> Text {
-  if names.is_blank(name) {
-    fail refuse("A timer needs both a matter and a description.")
-  }
-
-  known.get_or_insert(names.key(name), name)
+fn settle_spelling(edit name: Text, edit known: Spellings) {
+  usual = known.get_or_insert(names.key(name), name)
+  if usual != name { name = usual }
 }
 
 // Its matter and description are as they were typed, since the timer that spells them may be later.
@@ -60,27 +79,46 @@ type Reader {
   unreadable: BadLine? = none,
 }
 
+fn Reader.new(practice: Practice) -> Reader { Reader { clients: client_names.Index(practice) } }
+
+fn Reader.add_timer(edit self, line: Str, local: Zone) {
+  date = @date else fail refuse("Before the first timer, put a line like Date: 2027-01-04.")
+  var all = split_line(line)
+  is_confirmed = all.size == 6 and all[5].equals_no_case_ascii("confirmed")
+  if is_confirmed { all.truncate(5) }
+  parts = five_parts(all) else fail refuse(
+    "A timer has five parts, with semicolons between them: times, client, matter, activity and "
+      + "description. The word confirmed can be a sixth."
+  )
+
+  (start, stop) = read_times(parts.opening.lower_ascii(), date, local)
+  var task = parts.task(@clients, "timer")
+  settle_spelling(edit task.matter, edit @matters)
+  settle_spelling(edit task.description, edit @descriptions)
+  @timers.push(Timer { task, start, stop, is_confirmed })
+}
+
+fn Reader.add_date_or_timer(edit self, line: Str, local: Zone) {
+  (label, value) = line.cut(':')
+  if label.trim().equals_no_case_ascii("date") and value is some(text) {
+    @date = read_date(text)
+  } else {
+    @add_timer(line, local)
+  }
+}
+
 fn Reader.read_write_down(self, line: Str) -> WriteDown {
   date = @date else fail refuse("Above a write-down, put its date, like Date: 2027-01-04.")
-  [amount, client, matter, activity, description] = line.split(';').map(part => part.trim())
-    else fail refuse(
-      "A write-down has five parts, with semicolons between them: the amount or No charge, client, "
-        + "matter, activity and description."
-    )
-  if names.is_blank(matter) or names.is_blank(description) {
-    fail refuse("A write-down needs both a matter and a description.")
-  }
+  all = split_line(line)
+  parts = five_parts(all) else fail refuse(
+    "A write-down has five parts, with semicolons between them: the amount or No charge, client, "
+      + "matter, activity and description."
+  )
 
-  WriteDown {
-    date,
-    amount: read_amount(amount.lower_ascii()),
-    task: Task {
-      client: @clients.find(client),
-      matter,
-      activity: read_activity(activity),
-      description,
-    },
-  }
+  // Unlike a timer's, a write-down's missing name is reported before its other mistakes.
+  for name in [parts.matter, parts.description] { check_name(name, "write-down") }
+  amount = read_amount(parts.opening.lower_ascii())
+  WriteDown { date, amount, task: parts.task(@clients, "write-down") }
 }
 
 fn Reader.add_write_down(edit self, number: Int, line: Str) {
@@ -104,35 +142,6 @@ fn Reader.respelled(self, typed: WriteDown) -> WriteDown {
   WriteDown { ..typed, task }
 }
 
-fn Reader.add_line(edit self, line: Str, local: Zone) {
-  (label, value) = line.cut(':')
-  if label.trim().equals_no_case_ascii("date") and value is some(text) {
-    @date = read_date(text)
-    return
-  }
-
-  date = @date else fail refuse("Before the first timer, put a line like Date: 2027-01-04.")
-  var parts = line.split(';').map(part => part.trim())
-  is_confirmed = parts.size == 6 and parts[5].equals_no_case_ascii("confirmed")
-  if is_confirmed { parts.truncate(5) }
-  [times, client, matter, activity, description] = parts else fail refuse(
-    "A timer has five parts, with semicolons between them: times, client, matter, activity and "
-      + "description. The word confirmed can be a sixth."
-  )
-
-  (start, stop) = read_times(times.lower_ascii(), date, local)
-  task = Task {
-    client: @clients.find(client),
-    matter: usual_spelling(edit @matters, matter),
-    activity: read_activity(activity),
-    description: usual_spelling(edit @descriptions, description),
-  }
-
-  @timers.push(Timer { task, start, stop, is_confirmed })
-}
-
-fn Reader.new(practice: Practice) -> Reader { Reader { clients: client_names.Index(practice) } }
-
 // Times are in the practice's zone, and every timer has to be for one of its clients. A write-down
 // is refused, since the timers alone would bill what she meant to take off.
 pub fn read(text: Str, practice: Practice) -> List<Timer> {
@@ -142,7 +151,7 @@ pub fn read(text: Str, practice: Practice) -> List<Timer> {
       fail refuse("Only timers can be read here, and not a write-down.")
     }
 
-    reader.add_line(line, practice.zone)
+    reader.add_date_or_timer(line, practice.zone)
   })
 
   reader.timers
@@ -163,7 +172,7 @@ pub fn read_bill(text: Str, practice: Practice) -> Bill {
     if is_write_down(line) {
       reader.add_write_down(number, line)
     } else {
-      reader.add_line(line, practice.zone)
+      reader.add_date_or_timer(line, practice.zone)
     }
   }) catch mistake {
     fail reader.unreadable else mistake
