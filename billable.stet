@@ -11,6 +11,7 @@ import ./src/calendar
 import ./src/choices
 import ./src/doubled
 import ./src/entries_csv
+import ./src/file_bill
 import ./src/forgotten
 import ./src/instants
 import ./src/narration
@@ -90,7 +91,7 @@ pub fn read_timers(text: Str, practice: Practice) -> List<Timer> fails BadLine {
 
 // Bills all the timers in the text of a timers file, and applies its write-downs.
 pub fn read_bill(text: Str, practice: Practice) -> Bill fails BadLine {
-  timers_file.read_bill(text, practice)
+  file_bill.read_bill(text, practice)
 }
 
 // Returns the entries, and the timers that she should check. The timers can be in any order.

@@ -4,11 +4,11 @@ import io
 import time { Date }
 import ./choices
 import ./entries_csv
+import ./file_bill
 import ./narration
 import ./phrases { BadLine }
 import ./statement
 import ./terms_file
-import ./timers_file
 
 // Turns overlapping timers into billable entries, and explains them in sentences.
 data Options {
@@ -84,7 +84,7 @@ fn run(options: Options) {
     fail Failure { exit_code: 2, message: bad.advice }
   }
 
-  bill = timers_file.read_bill(timers_text, practice) catch line { fail mistake_in("timers", line) }
+  bill = file_bill.read_bill(timers_text, practice) catch line { fail mistake_in("timers", line) }
   if options.csv or options.statement {
     for warning in narration.warnings(bill, practice.zone, choice.period) { warn(warning) }
   }

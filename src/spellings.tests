@@ -1,6 +1,7 @@
 // Ways to spell a name that can't be heard, and tests that they make no difference.
 import ./billing
 import ./choices
+import ./file_bill
 import ./names
 import ./narration
 import ./phrases { BadLine }
@@ -175,10 +176,10 @@ test "a client in the terms can't have a name that shows nothing" (picks: List<u
 test "a timer or a write-down can't have a name that shows nothing" (picks: List<u8>) {
   practice = terms_file.read(terms_for(["?"]))
   var parts: List<Text> = [each("1 PM to 2 PM", "No charge"), "?", "?", "work", "?"]
-  expect timers_file.read_bill("{questions}\n{parts.join("; ")}", practice).entries.size == 1
+  expect file_bill.read_bill("{questions}\n{parts.join("; ")}", practice).entries.size == 1
 
   parts[each(1, 2, 4)] = blank_from(picks)
-  expect timers_file.read_bill("{questions}\n{parts.join("; ")}", practice) fails BadLine {
+  expect file_bill.read_bill("{questions}\n{parts.join("; ")}", practice) fails BadLine {
     number: 3,
     ..,
   }

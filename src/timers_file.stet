@@ -3,16 +3,13 @@
 // "Write down 50 dollars; Acme; Merger; work; drafting".
 import time { Date }
 import zone { Zone }
-import ./billing
-import ./bills { Bill }
 import ./client_names
 import ./clock_times { read_date, read_times }
 import ./names
 import ./phrases { BadLine, refuse }
 import ./terms { Practice }
 import ./timers { Activity, Task, Timer }
-import ./words
-import ./write_downs { Problem, Reduction, WriteDown }
+import ./write_downs { Reduction, WriteDown }
 
 // The five parts of a timer or a write-down. It opens with its times or its amount.
 data Parts { opening: Str, client: Str, matter: Str, activity: Str, description: Str }
@@ -73,10 +70,7 @@ type Reader {
   date: Date? = none,
   timers: List<Timer> = [],
   write_downs: List<WriteDownLine> = [],
-
-  // The first write-down that couldn't be read. The timers below it are still needed, to tell
-  // whether one above it is wrong too.
-  unreadable: BadLine? = none,
+  bad_write_down: BadLine? = none,  // The first that couldn't be read. Later ones are skipped.
 }
 
 fn Reader.new(practice: Practice) -> Reader { Reader { clients: client_names.Index(practice) } }
@@ -122,9 +116,9 @@ fn Reader.read_write_down(self, line: Str) -> WriteDown {
 }
 
 fn Reader.add_write_down(edit self, number: Int, line: Str) {
-  if @unreadable is not none { return }
+  if @bad_write_down is not none { return }
   typed = @read_write_down(line) catch mistake {
-    @unreadable = BadLine { number, advice: mistake.advice }
+    @bad_write_down = BadLine { number, advice: mistake.advice }
     return
   }
 
@@ -157,16 +151,18 @@ pub fn read(text: Str, practice: Practice) -> List<Timer> {
   reader.timers
 }
 
-fn advice_for(problem: Problem, date: Date) -> Text {
-  match problem {
-    :no_such_entry => "{words.date(date)} has no entry for that task. Check the date and the names."
-    :already_written_down => "That entry already has a write-down or No charge line. Keep only one."
-    :above_fee(fee) => "That is more than the entry's fee, which is {words.money(fee)}."
-  }
+// A timers file, as far as it could be read. The write-downs are those above the unreadable line,
+// and their names are spelled as the timers' are.
+pub data Contents {
+  timers: List<Timer> = [],
+  write_downs: List<WriteDown> = [],
+  line_numbers: List<Int> = [],  // The line that each write-down is on.
+  unreadable: BadLine? = none,   // The first line that couldn't be read.
 }
 
-// Bills all of the file's timers, and then applies its write-downs.
-pub fn read_bill(text: Str, practice: Practice) -> Bill {
+// It reads on past a bad write-down, since the timers below are needed to check those above. After
+// any other mistake a timer may be missing, so it returns nothing to bill or to check.
+pub fn read_with_write_downs(text: Str, practice: Practice) -> Contents {
   var reader = Reader(practice)
   phrases.each_line(text, (number, line) => {
     if is_write_down(line) {
@@ -175,21 +171,14 @@ pub fn read_bill(text: Str, practice: Practice) -> Bill {
       reader.add_date_or_timer(line, practice.zone)
     }
   }) catch mistake {
-    fail reader.unreadable else mistake
+    return Contents { unreadable: reader.bad_write_down else mistake }
   }
 
-  full = billing.bill(practice, reader.timers) catch _ {
-    panic("the reader refuses an unknown client")
+  respelled = reader.write_downs.map(line => reader.respelled(line.typed))
+  Contents {
+    timers: reader.timers,
+    write_downs: respelled,
+    line_numbers: reader.write_downs.map(line => line.number),
+    unreadable: reader.bad_write_down,
   }
-
-  lowered = write_downs.apply(
-    full,
-    reader.write_downs.map(line => reader.respelled(line.typed)),
-  ) catch bad {
-    line = reader.write_downs[bad.index]
-    fail BadLine { number: line.number, advice: advice_for(bad.problem, line.typed.date) }
-  }
-
-  if reader.unreadable is some(mistake) { fail mistake }
-  lowered
 }
