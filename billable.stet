@@ -11,6 +11,7 @@ import ./src/calendar
 import ./src/choices
 import ./src/doubled
 import ./src/entries_csv
+import ./src/explanations
 import ./src/file_bill
 import ./src/forgotten
 import ./src/instants
@@ -22,6 +23,7 @@ import ./src/statement
 import ./src/tally
 import ./src/terms
 import ./src/terms_file
+import ./src/things_to_check
 import ./src/timers
 import ./src/timers_file
 import ./src/trips
@@ -118,12 +120,12 @@ pub fn choose(
 pub fn chosen_entries(of: Bill, choice: Choice) -> List<Entry> { choice.narrow(of.entries) }
 
 // Returns one entry's sentences. They can name other clients, so they aren't for an invoice.
-pub fn explain(entry: Entry, local: Zone) -> List<Text> { narration.explain(entry, local) }
+pub fn explain(entry: Entry, local: Zone) -> List<Text> { explanations.explain(entry, local) }
 
 // Returns a paragraph for each guess that she should check before she sends the bill. A choice
 // narrows them by its dates alone.
 pub fn warnings(of: Bill, local: Zone, choice: Choice = choices.everything) -> List<Text> {
-  narration.warnings(of, local, choice.period)
+  things_to_check.warnings(of, local, choice.period)
 }
 
 // Returns the totals, then the warnings, and then each day's entries.

@@ -9,6 +9,7 @@ import ./narration
 import ./phrases { BadLine }
 import ./statement
 import ./terms_file
+import ./things_to_check
 
 // Turns overlapping timers into billable entries, and explains them in sentences.
 data Options {
@@ -86,7 +87,7 @@ fn run(options: Options) {
 
   bill = file_bill.read_bill(timers_text, practice) catch line { fail mistake_in("timers", line) }
   if options.csv or options.statement {
-    for warning in narration.warnings(bill, practice.zone, choice.period) { warn(warning) }
+    for warning in things_to_check.warnings(bill, practice.zone, choice.period) { warn(warning) }
   }
 
   output = if options.statement {

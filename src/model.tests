@@ -6,13 +6,13 @@ import ./calendar { Period }
 import ./doubled { Doubled }
 import ./forgotten { Doubt }
 import ./instants { Instant }
-import ./narration
 import ./overlaps { Reason }
 import ./samples { utc_minute }
 import ./sheets {
   DrawnPeriod, DrawnPractice, Place, Sheet, period_of, practice_of, timers_of, with_many_calls,
 }
 import ./terms { Practice, Terms }
+import ./things_to_check
 import ./timers { Span, Task, Timer, moment_of }
 import ./trips { LeftOn }
 
@@ -369,9 +369,9 @@ test "a period keeps the model's things to check, word for word" (
   bill = billing.bill(practice, timers_of(each(sheet, with_many_calls(sheet)), drawn.place))
   kept = model_kept(bill, days_of(drawn.place, practice), period)
   var expected = List<Text>()
-  for index, warning in narration.warnings(bill, practice.zone) {
+  for index, warning in things_to_check.warnings(bill, practice.zone) {
     if kept[index] { expected.push(warning) }
   }
 
-  expect narration.warnings(bill, practice.zone, period) == expected
+  expect things_to_check.warnings(bill, practice.zone, period) == expected
 }

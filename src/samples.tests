@@ -2,6 +2,8 @@
 import time { Date }
 import tzdata
 import zone { Zone }
+import ./billing
+import ./bills { Bill }
 import ./overlaps { Session }
 import ./runs { Run }
 import ./terms { Practice, Terms }
@@ -22,6 +24,8 @@ pub const research = Task {
 }
 
 pub const riding = Task { ..drafting, activity: :travel, description: "train" }
+
+pub const plain = Terms { rate: 300 }
 
 pub fn chicago() -> Zone { tzdata.load("America/Chicago") else panic("that's a zone") }
 
@@ -47,10 +51,7 @@ pub fn session(task: Task, from: Int, to: Int) -> Session {
 }
 
 // Acme and Baker, in UTC.
-pub fn acme_and_baker(
-  acme: Terms = Terms { rate: 300 },
-  baker: Terms = Terms { rate: 200 },
-) -> Practice {
+pub fn acme_and_baker(acme: Terms = plain, baker: Terms = Terms { rate: 200 }) -> Practice {
   clients = Map.of_pairs<Text, Terms>([("Acme", acme), ("Baker", baker)])
   Practice { zone: Zone.new_utc(), clients }
 }
@@ -58,4 +59,8 @@ pub fn acme_and_baker(
 // These clients, in UTC. Each pays a dollar a minute.
 pub fn with_clients(all: [Str]) -> Practice {
   Practice { zone: Zone.new_utc(), clients: Map.of(all, name => (Text(name), Terms { rate: 60 })) }
+}
+
+pub fn bill_for(timers: [Timer], acme: Terms = plain) -> Bill {
+  billing.bill(acme_and_baker(acme), timers)
 }

@@ -3,7 +3,7 @@ import time { Date }
 import ./bills { Entry }
 import ./choices { Choice }
 import ./names
-import ./narration
+import ./rates { special_rates }
 import ./terms { Charge, Dollars, Terms }
 import ./timers { Activity, Task }
 import ./words { calendar_date, hours, money, sentence }
@@ -79,7 +79,7 @@ fn item_line(item: Item) -> Text {
     "{hours(item.charge.billed.total())}.",
   ]
 
-  for rate in narration.special_rates(item.charge.billed, item.terms) {
+  for rate in special_rates(item.charge.billed, item.terms) {
     sentences.push(
       "It bills {hours(rate.minutes)} {rate.kind} at {rate.percent} percent of the rate."
     )

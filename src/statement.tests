@@ -1,5 +1,6 @@
 import ./billing
 import ./bills { Bill }
+import ./narration
 import ./samples { acme_and_baker, at, drafting, january, timer }
 import ./sheets { DrawnPractice, Sheet, day_of, practice_of, timers_of }
 import ./timers { Timer }

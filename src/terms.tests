@@ -1,4 +1,4 @@
-const plain = Terms { rate: 300 }
+import ./samples { plain }
 
 fn billed(terms: Terms, minutes: Size, already: Size = 0) -> Int {
   terms.charge(Minutes { ordinary: minutes }, already).billed.total()

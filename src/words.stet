@@ -1,10 +1,10 @@
-// Writes amounts and times as a person would say them, without symbols that a screen reader might
-// skip or misread.
+// Writes amounts, times and tasks as a person would say them, without symbols that a screen reader
+// might skip or misread.
 import time { Date }
 import zone { Zone }
 import ./calendar { date_at, minute_of_day }
 import ./terms { Dollars, MinuteOfDay }
-import ./timers { Minute, moment_of }
+import ./timers { Activity, Minute, Task, moment_of }
 
 pub const day_names: [Str; 7] = [
   "Monday", "Tuesday", "Wednesday", "Thursday", "Friday", "Saturday", "Sunday",
@@ -56,6 +56,16 @@ pub fn time_at(local: Zone, minute: Minute) -> Text {
 
 pub fn time_and_date_at(local: Zone, minute: Minute) -> Text {
   "{time_at(local, minute)} on {date(date_at(local, minute))}"
+}
+
+table activity_name(activity: Activity) -> Str {
+  :work   => "work"
+  :call   => "a call"
+  :travel => "travel"
+}
+
+pub fn task_name(task: Task) -> Text {
+  "{activity_name(task.activity)} for {task.client} on {task.matter}, {task.description}"
 }
 
 // Ends a sentence, unless a name such as "Acme, Inc." already has.
