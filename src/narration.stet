@@ -3,7 +3,6 @@ import zone { Zone }
 import ./bills { Bill, Entry }
 import ./choices { Choice }
 import ./explanations { explain }
-import ./tally
 import ./things_to_check { warnings }
 import ./words { duration, money }
 
