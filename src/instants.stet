@@ -14,9 +14,7 @@ pub spec fn Instant.is_lone_in(self, timers: [Timer]) -> Bool {
     )
 }
 
-fn Instant.order(self) -> (Minute, List<(Text, Text)>, Int, Text, Text, Text) {
-  names.place_in_list(@minute, @task)
-}
+fn Instant.order(self) -> names.PlaceInList { names.place_in_list(@minute, @task) }
 
 fn in_order(found: Set<Instant>) -> List<Instant> {
   claim every instant: Instant { result.has(instant) == found.has(instant) }

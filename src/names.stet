@@ -50,30 +50,52 @@ pub fn key(name: Str) -> Text {
   without_capitals(heard)
 }
 
-// The order for ties. It ignores capitals, and accents only count between names that are otherwise
-// the same.
-pub fn place_in_alphabet(name: Str) -> (Text, Text) {
-  lower = without_capitals(name)
-  (text_search.fold(lower), lower)
+// A name's place in the alphabet. Accents only count between names that are otherwise the same.
+pub type PlaceInAlphabet = (Text, Text)
+
+fn place_of_lowered(take lower: Text) -> PlaceInAlphabet { (text_search.fold(lower), lower) }
+
+pub fn place_in_alphabet(name: Str) -> PlaceInAlphabet { place_of_lowered(without_capitals(name)) }
+
+// Tasks have three orders. Each goes by client, matter and description, and they differ in how much
+// of a name's spelling counts:
+//
+// - `by_sound` counts none of it. It decides which entry a cap cuts, and nothing announces that, so
+//   spelling mustn't change it.
+// - `alphabetical` counts all but capitals. It settles ties, which are announced as going by
+//   alphabetical order, so it has to agree with the names as they're spelled. Trips are listed in
+//   it too.
+// - `place_in_list` is alphabetical too, but no two tasks share a place. So a list of things to
+//   check comes out the same however the timers were ordered or restarted.
+
+pub fn by_sound(task: Task) -> List<PlaceInAlphabet> {
+  [task.client, task.matter, task.description].map(name => place_of_lowered(key(name)))
 }
 
-pub fn alphabetical(task: Task) -> List<(Text, Text)> {
+pub fn alphabetical(task: Task) -> List<PlaceInAlphabet> {
   [task.client, task.matter, task.description].map(name => place_in_alphabet(name))
 }
 
-// The order for things to check. Names that differ only by capitals are equal alphabetically, so
-// the exact ones come last.
-pub fn place_in_list(
+// These are compared field by field. The exact names are last, to part those that differ only by
+// capitals.
+pub data PlaceInList {
   minute: Minute,
-  task: Task,
-) -> (Minute, List<(Text, Text)>, Int, Text, Text, Text) {
-  (minute, alphabetical(task), Int(task.activity), task.client, task.matter, task.description)
+  in_alphabet: List<PlaceInAlphabet>,
+  activity: Int,
+  client: Text,
+  matter: Text,
+  description: Text,
 }
 
-// Like `alphabetical`, but the same for every spelling of the task's names.
-pub fn by_sound(task: Task) -> List<(Text, Text)> {
-  [task.client, task.matter, task.description].map(name => {
-    heard = key(name)
-    (text_search.fold(heard), heard)
-  })
+PlaceInList is Ordered
+
+pub fn place_in_list(minute: Minute, task: Task) -> PlaceInList {
+  PlaceInList {
+    minute,
+    in_alphabet: alphabetical(task),
+    activity: Int(task.activity),
+    client: task.client,
+    matter: task.matter,
+    description: task.description,
+  }
 }
