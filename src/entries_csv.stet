@@ -36,6 +36,9 @@ fn guarded(name: Str) -> Text {
   for c in name.chars {
     if is_after_break and is_sign(c) { cell.push('\'') }
     cell.push_char(c)
+
+    // A spreadsheet that begins a cell after the break takes quotation marks there for the cell's
+    // own, and drops them. So a sign that follows them would still begin a formula.
     is_after_break = is_break(c) or (is_after_break and c == '"')
   }
 

@@ -3,11 +3,15 @@ import text_search
 import unicode
 import ./timers { Minute, Task }
 
-pub fn is_invisible(c: Char) -> Bool {
+// The invisible characters that make no difference to a name. They're just those that README.md
+// lists, since ignoring another would join names that are billed apart.
+pub fn is_ignored(c: Char) -> Bool {
   c is '\u{ad}' | '\u{200b}'..='\u{200f}' | '\u{2060}' | '\u{feff}'
 }
 
-// True if there's nothing to see or hear. Its key can't tell, since "?" has an empty one too.
+// True if there's nothing to see or hear. Its key can't tell, since "?" has an empty one too. This
+// only refuses a name and never joins two, so unlike `is_ignored` it takes in every character that
+// shows nothing.
 pub fn is_blank(name: Str) -> Bool {
   name.chars.all(c => c.is_space() or unicode.is_default_ignorable(c))
 }
@@ -41,7 +45,7 @@ pub fn key(name: Str) -> Text {
   for c in name.chars {
     if c.is_space() {
       if not visible.ends_with(" ") { visible.push(' ') }
-    } else if not is_invisible(c) {
+    } else if not is_ignored(c) {
       visible.push_char(straightened(c))
     }
   }

@@ -14,7 +14,7 @@ pub fn refuse(advice: Str) -> Mistake { Mistake { advice } }
 // Trims the text, and turns each run of spaces, of any kind, into one plain space.
 fn tidy(text: Str) -> Text {
   tidied = unicode.words(text).join(" ")
-  if tidied.chars.any(c => c.is_unsafe_to_print() and not names.is_invisible(c)) {
+  if tidied.chars.any(c => c.is_unsafe_to_print() and not names.is_ignored(c)) {
     fail refuse("It has a control character. Retype the line.")
   }
 
