@@ -93,7 +93,7 @@
 
 ### The output
 - A client that has terms but no entries can be chosen, and has nothing to bill.
-- A task that other timers wholly replaced is still explained, but has no row in the CSV.
+- A task that other timers wholly replaced still has an entry, which is explained.
 - In the CSV, a name that a spreadsheet could run as a formula, such as @Home, gets an apostrophe
   before it. That's one that begins with =, @, + or -, and isn't just a number or a phone number. Any
   other is read back just as the bill spells it, so @Home and '@Home have the same cell. If a caller of

@@ -48,6 +48,12 @@ test "the example is read aloud" with scenarios {
   })
 }
 
+const readme: Str = embed "../README.md"
+
+test "README.md shows the example as it is" {
+  expect readme.contains("```text\n{each(example_terms, example_timers, example_spoken)}```")
+}
+
 test "a mistake is reported by file and line, and nothing is billed" with scenarios {
   with_example(() => {
     write_file("bad", "Date: 2027-01-04\n9 AM to 10 AM; Cole; Will; work; drafting\n")
